@@ -36,9 +36,17 @@ pub fn parse(lines: [Str], palette: Palette = standard_palette) -> Picture {
 
   var rows = List<List<Pixel>>()
   for row, line in lines {
+    if line.char_list().any(letter => letter.is_space()) {
+      fail BadRow { row, message: "a row can't hold a space (a blank line ends the picture)" }
+    }
+
     var pixels = List<Pixel>()
     for letter in line.chars {
-      color = palette.get(letter) else fail BadRow { row, message: unknown_letter(letter) }
+      color = palette.get(letter) else fail BadRow {
+        row,
+        message: "{letter} has no color: add a line like `color {letter} tan`",
+      }
+
       pixels.push(Pixel { letter, color })
     }
 
@@ -53,12 +61,4 @@ pub fn parse(lines: [Str], palette: Palette = standard_palette) -> Picture {
   }
 
   Picture { rows }
-}
-
-fn unknown_letter(letter: Char) -> Text {
-  if letter.is_space() {
-    return "a row can't hold a space (a blank line ends the picture)"
-  }
-
-  "{letter} has no color: add a line such as `color {letter} orange`"
 }

@@ -1,0 +1,185 @@
+// Reads the artist's plan: one picture, its colors, and the sets of the tower.
+import colors
+import ./picture { Palette, Picture }
+import ./television { Cabinet, Misalignment, Pattern, Television, Tier, max_misalignment }
+
+// The tiers run from the top of the tower to the floor.
+pub data Plan { picture: Picture, tiers: List<Tier> } where tiers.size > 0
+
+pub fn Plan.sets(self) -> List<Television> { @tiers.flat_map(tier => tier) }
+
+// `line` counts from 1, and is none if the mistake is that something is missing.
+pub data Mistake { line: Int?, message: Text }
+
+// A mistake in the line that's being read.
+type BadLine { message: Text }
+
+// What has been read so far. The picture stays as text, since its colors may come after it.
+type Draft {
+  picture_line: Int? = none,
+  rows: List<Text> = [],
+  is_in_picture: Bool = false,
+  palette: Palette = Map(),
+  tiers: List<List<Television>> = [],
+  settings_given: Set<Text> = Set(),  // For the latest set.
+}
+
+pub fn parse(text: Str) -> Plan {
+  var draft = Draft {}
+  for index, line in text.lines() {
+    draft.read_line(line.trim(), index + 1) catch e {
+      fail Mistake { line: index + 1, message: e.message }
+    }
+  }
+
+  draft.finish()
+}
+
+fn Draft.read_line(edit self, line: Str, line_number: Int) {
+  if line.is_empty() {
+    @is_in_picture = false
+    return
+  }
+
+  // In a picture, # is a letter like any other.
+  if line.starts_with("#") and not @is_in_picture { return }
+
+  // Names and letters are printed in the report.
+  if line.char_list().any(c => c != '\t' and c.is_unsafe_to_print()) {
+    fail BadLine { message: "this line holds a control character" }
+  }
+
+  if @is_in_picture {
+    @rows.push(line)
+    return
+  }
+
+  words = line.words().list()
+  values = words[1..]
+  match words[0] {
+    "picture" => @start_picture(values, line_number)
+    "color" => @add_color(values)
+    "set" => {
+      @tiers.push([])
+      @add_set(values.join(" "))
+    }
+    "beside" => @add_set(values.join(" "))
+    else => @change_setting(words[0], values)
+  }
+}
+
+fn Draft.start_picture(edit self, values: [Str], line_number: Int) {
+  if @picture_line is not none { fail BadLine { message: "a plan has only one picture" } }
+  if values.size > 0 {
+    fail BadLine { message: "the picture's rows begin on the next line" }
+  }
+
+  @picture_line = line_number
+  @is_in_picture = true
+}
+
+fn Draft.add_color(edit self, values: [Str]) {
+  if values.size < 2 or values[0].char_count() != 1 {
+    fail BadLine { message: "expected one letter and its color, as in `color o #ff8800`" }
+  }
+
+  letter = values[0].char_list()[0]
+  name = values[1..].join(" ")
+  color = colors.parse(name) else fail BadLine { message: "`{name}` isn't a color" }
+  if color.alpha() != 255 {
+    fail BadLine { message: "a tube can't show a transparent color" }
+  }
+
+  if @palette.has(letter) {
+    fail BadLine { message: "{letter} was already given a color" }
+  }
+
+  @palette[letter] = color
+}
+
+fn Draft.add_set(edit self, name: Str) {
+  if name.is_empty() { fail BadLine { message: "a set needs a name" } }
+  edit tier = @tiers.last() else fail BadLine { message: "there's no set to stand beside yet" }
+  tier.push(Television { name })
+  @settings_given = Set()
+}
+
+type Setting = sharpness | beam | dots | misalignment | curve | glow | size | cabinet
+
+fn Draft.change_setting(edit self, word: Str, values: [Str]) {
+  setting = Setting.from_name(word) else {
+    known = Setting.all.map(each => each.name).join(", ")
+    fail BadLine { message: "`{word}` isn't one of picture, color, set, beside, {known}" }
+  }
+
+  edit tier = @tiers.last() else fail BadLine { message: "{word} belongs below a `set NAME` line" }
+  if @settings_given.has(word) { fail BadLine { message: "this set already has its {word}" } }
+  @settings_given.add(word)
+
+  edit set = tier[tier.size - 1]
+  match setting {
+    :sharpness => set.sharpness = whole_number(word, values, 0, 100)
+    :beam => set.beam_width = whole_number(word, values, 10, 300)
+    :dots => {
+      set.pattern = pattern(values)
+      if values.size > 1 {
+        set.dot_groups = whole_number("the count of dots", values[1..], 10, 600)
+      }
+    }
+    :misalignment => set.misalignment = misalignment(values)
+    :curve => set.curve = whole_number(word, values, 0, 100)
+    :glow => set.glow = whole_number(word, values, 0, 100)
+    :size => set.diagonal = whole_number(word, values, 5, 60)
+    :cabinet => set.cabinet = cabinet(values)
+  }
+}
+
+fn whole_number(what: Str, values: [Str], low: Int, high: Int) -> Int {
+  claim if succeeds { low <= result <= high }
+
+  if values is [word] and word.to_int() is some(number) and low <= number <= high { return number }
+  fail BadLine { message: "{what} must be a whole number from {low} to {high}" }
+}
+
+fn pattern(values: [Str]) -> Pattern {
+  if values is [word, ..] and Pattern.from_name(word) is some(found) { return found }
+  fail BadLine { message: "dots must be one of {Pattern.all.map(each => each.name).join(", ")}" }
+}
+
+fn cabinet(values: [Str]) -> Cabinet {
+  if values is [word] and Cabinet.from_name(word) is some(found) { return found }
+  fail BadLine { message: "cabinet must be one of {Cabinet.all.map(each => each.name).join(", ")}" }
+}
+
+fn misalignment(values: [Str]) -> Misalignment {
+  if values is [x, y] and shift(x) is some(right) and shift(y) is some(down) {
+    return Misalignment { right, down }
+  }
+
+  range = "from -{max_misalignment} to {max_misalignment}"
+  fail BadLine { message: "misalignment must be two numbers {range}: right, then down" }
+}
+
+fn shift(word: Str) -> F32? {
+  pixels = try word.to_f32()
+  if pixels.abs() <= max_misalignment { pixels } else { none }
+}
+
+fn Draft.finish(self) -> Plan {
+  start = @picture_line else fail Mistake { line: none, message: "there's no `picture` line" }
+  if @rows.is_empty() {
+    fail Mistake { line: start, message: "the picture has no rows" }
+  }
+
+  var palette = picture.standard_palette
+  for letter, color in @palette { palette[letter] = color }
+  art = picture.parse(@rows.map(row => row[..]), palette) catch e {
+    fail Mistake { line: start + 1 + e.row, message: e.message }
+  }
+
+  if @tiers.is_empty() {
+    fail Mistake { line: none, message: "there's no `set NAME` line" }
+  }
+
+  Plan { picture: art, tiers: @tiers.map(tier => Tier(tier)) }
+}

@@ -1,0 +1,111 @@
+import ./picture { Cell }
+
+const full_plan = """
+  # Colors may come before the picture, or after it.
+  color o rgb(255, 128, 0)
+  picture
+    #o
+    R.
+
+  color # #123456
+  color R maroon
+  set Grandma's  console
+    sharpness 35
+    beam 120
+    dots triads 48
+    misalignment -0.5 .25
+    curve 100
+    glow 0
+    size 27
+    cabinet cream
+  beside Spare
+    dots stripes
+  set Base
+  """
+
+test "every part of a plan is read" {
+  plan = parse(each(full_plan, full_plan.replace("\n", "\r\n")))
+  console = Television {
+    name: "Grandma's console",
+    sharpness: 35,
+    beam_width: 120,
+    pattern: :triads,
+    dot_groups: 48,
+    misalignment: Misalignment { right: -0.5, down: 0.25 },
+    curve: 100,
+    glow: 0,
+    diagonal: 27,
+    cabinet: :cream,
+  }
+
+  spare = Television { name: "Spare", pattern: :stripes }
+  expect plan.tiers == [[console, spare], [Television { name: "Base" }]]
+  expect plan.picture.at(Cell { column: 0, row: 0 }).color == colors.rgb(0x12, 0x34, 0x56)
+  expect plan.picture.at(Cell { column: 1, row: 0 }).color == colors.rgb(255, 128, 0)
+  expect plan.picture.at(Cell { column: 0, row: 1 }).color == colors.rgb(128, 0, 0)
+}
+
+fn mistake_in(text: Str) -> Text {
+  _ = parse(text) catch e {
+    return if e.line is some(line) { "{line}: {e.message}" } else { e.message }
+  }
+
+  "none"
+}
+
+// The first of the lines is line 5.
+fn mistake_after_set(lines: Str) -> Text { mistake_in("picture\nW\n\nset A\n{lines}") }
+
+test "a number is taken at the ends of its range, and refused beyond them" {
+  (start, low, high) = each(
+    ("sharpness", 0, 100),
+    ("beam", 10, 300),
+    ("dots slots", 10, 600),
+    ("misalignment 0", -4, 4),
+    ("curve", 0, 100),
+    ("glow", 0, 100),
+    ("size", 5, 60),
+  )
+
+  expect mistake_after_set("{start} {each(low, high)}") == "none"
+  expect mistake_after_set("{start} {each(low - 1, high + 1)}").contains("from {low} to {high}")
+}
+
+test "a mistake is named, with its line" {
+  (lines, expected) = each(
+    ("beam", "5: beam must be a whole number"),
+    ("beam 50 60", "5: beam must be a whole number"),
+    ("beam 50\nbeam 60", "6: this set already has its beam"),
+    ("dots hexagons", "5: dots must be one of stripes, slots, triads"),
+    ("cabinet", "5: cabinet must be one of wood,"),
+    ("misalignment nan 0", "5: misalignment must be two numbers"),
+    ("sharpnes 3", "5: `sharpnes` isn't one of"),
+    ("set", "5: a set needs a name"),
+    ("set \u{1b}[2J", "5: this line holds a control character"),
+    ("picture", "5: a plan has only one picture"),
+    ("color ab red", "5: expected one letter and its color"),
+    ("color a reddish", "5: `reddish` isn't a color"),
+    ("color a transparent", "5: a tube can't show a transparent color"),
+    ("color a red\ncolor a blue", "6: a was already given a color"),
+  )
+
+  expect mistake_after_set(lines).starts_with(expected)
+}
+
+expect mistake_in("") == "there's no `picture` line"
+expect mistake_in("picture\nW") == "there's no `set NAME` line"
+expect mistake_in("picture WW") == "1: the picture's rows begin on the next line"
+expect mistake_in("picture\n\nset A") == "1: the picture has no rows"
+expect mistake_in("beam 50") == "1: beam belongs below a `set NAME` line"
+expect mistake_in("beside A") == "1: there's no set to stand beside yet"
+expect mistake_in("set A\npicture\nWW\nWx").starts_with("4: x has no color")
+
+expect mistake_in("picture\nW\nset A")
+  == "3: a row can't hold a space (a blank line ends the picture)"
+
+test "a damaged plan is read or refused, and never panics" (position: u16, new_byte: u8?) {
+  var bytes = copy full_plan.bytes
+  index = Int(position) % bytes.size
+  if new_byte is some(byte) { bytes[index] = byte } else { bytes.truncate(index) }
+  _ = mistake_in(bytes.utf8_lossy())
+}

@@ -1,0 +1,31 @@
+// What the artist can say about one set. The defaults are those of an ordinary living-room set.
+
+pub type Percent = Int where 0 <= it <= 100
+pub type BeamWidth = Int where 10 <= it <= 300
+pub type DotGroups = Int where 10 <= it <= 600
+pub type Diagonal = Int where 5 <= it <= 60
+
+pub type Pattern = stripes | slots | triads
+pub type Cabinet = wood | black | silver | cream | red
+
+// How far the red beam lands from the green one, in pixels of the picture. The blue beam misses by
+// as much the other way.
+pub data Misalignment { right: F32 = 0, down: F32 = 0 }
+
+pub const max_misalignment: F32 = 4
+
+pub data Television {
+  name: Text,
+  sharpness: Percent = 70,     // At 100 the signal isn't smeared at all.
+  beam_width: BeamWidth = 60,  // At full brightness, as a percentage of one row's height.
+  pattern: Pattern = :slots,
+  dot_groups: DotGroups = 90,  // How many groups of red, green and blue fit across the screen.
+  misalignment: Misalignment = Misalignment {},
+  curve: Percent = 40,
+  glow: Percent = 40,
+  diagonal: Diagonal = 20,  // In inches.
+  cabinet: Cabinet = :wood,
+}
+
+// Sets that stand side by side, from left to right.
+pub type Tier = List<Television> where it.size > 0
