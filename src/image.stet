@@ -1,0 +1,69 @@
+// A rectangle of light, in linear amounts, where 1 is the brightest that a file can show.
+import colors
+import parallel
+import shading { Rgb, Vec2, vec2 }
+
+pub data Image { rows: List<List<Rgb>> } where rows.size > 0
+
+pub data Rect { center: Vec2, size: Vec2 }
+
+pub fn Rect.top_left(self) -> Vec2 { @center - @size / 2 }
+pub fn Rect.bottom_right(self) -> Vec2 { @center + @size / 2 }
+
+pub inline fn Image.filled_by(width: Int, height: Int, light: pure fn(Int, Int) -> Rgb) -> Image {
+  Image { rows: parallel.filled_by(height, y => List.filled_by(width, x => light(x, y))) }
+}
+
+pub fn Image.width(self) -> Size { @rows[0].size }
+pub fn Image.height(self) -> Size { @rows.size }
+pub fn Image.size(self) -> Vec2 { point(@width(), @height()) }
+
+pub fn point(x: Int, y: Int) -> Vec2 { vec2(F32(x), F32(y)) }
+
+// The pixel (x, y) reaches from the point (x, y) to the point (x + 1, y + 1).
+pub fn center_of(x: Int, y: Int) -> Vec2 { point(x, y) + vec2(0.5, 0.5) }
+
+pub fn round_down(x: F32) -> Int { x.floor().to_int() else panic("a coordinate isn't finite") }
+pub fn round_up(x: F32) -> Int { -round_down(-x) }
+
+// Each pixel counts by how much of it is inside the area. There's no light beyond the edges.
+pub fn Image.mean_over(self, area: Rect) -> Rgb {
+  (from, to) = (area.top_left(), area.bottom_right())
+  var total = shading.black
+  for y in max(round_down(from.y), 0)..min(round_up(to.y), @height()) {
+    row = @rows[y]
+    height = overlap(y, from.y, to.y)
+    for x in max(round_down(from.x), 0)..min(round_up(to.x), row.size) {
+      total += row[x] * (overlap(x, from.x, to.x) * height)
+    }
+  }
+
+  total / (area.size.x * area.size.y)
+}
+
+fn overlap(pixel: Int, from: F32, to: F32) -> F32 {
+  min(F32(pixel + 1), to) - max(F32(pixel), from)
+}
+
+// Returns a binary PPM file, in sRGB.
+pub fn Image.ppm(self) -> List<u8> {
+  var file = copy "P6\n{@width()} {@height()}\n255\n".bytes
+  for bytes in parallel.map(@rows, row => encode_row(row)) { file.extend(bytes) }
+  file
+}
+
+fn encode_row(row: [Rgb]) -> List<u8> {
+  var bytes = List<u8>()
+  for light in row {
+    color = to_color(light)
+    bytes.extend([color.red(), color.green(), color.blue()])
+  }
+
+  bytes
+}
+
+// Any light above 1 is cut off.
+pub fn to_color(light: Rgb) -> colors.Color {
+  [red, green, blue, _] = light.opaque().to_packed().le_bytes()
+  colors.rgb(red, green, blue)
+}
