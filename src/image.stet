@@ -10,7 +10,7 @@ pub data Rect { center: Vec2, size: Vec2 }
 pub fn Rect.top_left(self) -> Vec2 { @center - @size / 2 }
 pub fn Rect.bottom_right(self) -> Vec2 { @center + @size / 2 }
 
-pub inline fn Image.filled_by(width: Int, height: Int, light: pure fn(Int, Int) -> Rgb) -> Image {
+pub fn Image.filled_by(width: Int, height: Int, light: pure fn(Int, Int) -> Rgb) -> Image {
   Image { rows: parallel.filled_by(height, y => List.filled_by(width, x => light(x, y))) }
 }
 
