@@ -2,6 +2,7 @@
 // on the set, so what's measured on it doesn't change with the size of the output.
 import shading { Vec2 }
 import ./beam { Sweep }
+import ./glow
 import ./image { Image, center_of, point }
 import ./phosphor { group_width }
 import ./picture { Picture }
@@ -22,6 +23,12 @@ const picture_share: F32 = 0.92
 fn fit(picture_size: Vec2, face_size: Vec2) -> Raster {
   pixel_size = picture_share * min(face_size.x / picture_size.x, face_size.y / picture_size.y)
   Raster { top_left: (face_size - picture_size * pixel_size) / 2, pixel_size }
+}
+
+pub fn show(picture: Picture, set: Television) -> Face {
+  var face = scan(picture, set)
+  glow.add(edit face.light, set.glow)
+  face
 }
 
 // Returns the light of the dots alone, before any glow.
