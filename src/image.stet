@@ -41,7 +41,8 @@ pub fn Image.mean_over(self, area: Rect) -> Rgb {
   total / (area.size.x * area.size.y)
 }
 
-fn overlap(pixel: Int, from: F32, to: F32) -> F32 {
+// How much of a pixel lies in a span that touches it.
+pub fn overlap(pixel: Int, from: F32, to: F32) -> F32 {
   min(F32(pixel + 1), to) - max(F32(pixel), from)
 }
 
