@@ -1,0 +1,97 @@
+// Finds the details that a set blurs together.
+import colors { Color }
+import ./picture { Cell, Picture }
+import ./television { Percent }
+
+// Each pair of neighbors is named once, from its left or upper pixel.
+pub type Side = right | below
+pub data Edge { cell: Cell, side: Side }
+
+pub fn Edge.neighbor(self) -> Cell {
+  match @side {
+    :right => Cell { column: @cell.column + 1, row: @cell.row }
+    :below => Cell { column: @cell.column, row: @cell.row + 1 }
+  }
+}
+
+// The distance between two sRGB colors, rounded down, where black to white is 100. The channels are
+// weighted roughly as the eye weighs them.
+pub fn contrast(a: Color, b: Color) -> Int {
+  claim if a == b { result == 0 }
+
+  red = Int(a.red()) - Int(b.red())
+  green = Int(a.green()) - Int(b.green())
+  blue = Int(a.blue()) - Int(b.blue())
+  ((3000 * red * red + 6000 * green * green + 1000 * blue * blue) / (255 * 255)).isqrt()
+}
+
+// `seen` has a color for each pixel, row by row.
+pub fn Edge.contrast_in(self, seen: [List<Color>]) -> Int {
+  neighbor = @neighbor()
+  contrast(seen[@cell.row][@cell.column], seen[neighbor.row][neighbor.column])
+}
+
+// The edge lies between two pixels of the picture that were typed in different colors.
+pub spec fn is_detail(picture: Picture, edge: Edge) -> Bool {
+  (x, y) = (edge.cell.column, edge.cell.row)
+  (next_x, next_y) = if edge.side == :right { (x + 1, y) } else { (x, y + 1) }
+  0 <= x
+    and next_x < picture.rows[0].size
+    and 0 <= y
+    and next_y < picture.rows.size
+    and picture.rows[y][x].color != picture.rows[next_y][next_x].color
+}
+
+// Lists the picture's details in reading order.
+pub fn find(picture: Picture) -> List<Edge> {
+  claim every edge: Edge { result.has(edge) == is_detail(picture, edge) }
+
+  var edges = List<Edge>()
+  for row in 0..picture.height() {
+    invariant every edge: Edge {
+      edges.has(edge) == (is_detail(picture, edge) and edge.cell.row < row)
+    }
+
+    for column in 0..picture.width() {
+      invariant every edge: Edge {
+        edges.has(edge) == (is_detail(picture, edge) and comes_before(edge.cell, column, row))
+      }
+
+      cell = Cell { column, row }
+      right = Edge { cell, side: :right }
+      below = Edge { cell, side: :below }
+      if column + 1 < picture.width() and differs(picture, right) { edges.push(right) }
+      if row + 1 < picture.height() and differs(picture, below) { edges.push(below) }
+    }
+  }
+
+  edges
+}
+
+spec fn comes_before(cell: Cell, column: Int, row: Int) -> Bool {
+  cell.row < row or (cell.row == row and cell.column < column)
+}
+
+fn differs(picture: Picture, edge: Edge) -> Bool {
+  picture.at(edge.cell).color != picture.at(edge.neighbor()).color
+}
+
+// Lists the details whose contrast, in the colors that are `seen`, is below the chosen one.
+pub fn flag(picture: Picture, seen: [List<Color>], min_contrast: Percent) -> List<Edge> {
+  claim every edge: Edge {
+    result.has(edge) == (is_detail(picture, edge) and edge.contrast_in(seen) < min_contrast)
+  }
+
+  // A detail that has vanished altogether is never missed.
+  claim every edge: Edge {
+    if is_detail(picture, edge) and min_contrast > 0 and has_vanished(edge, seen) {
+      result.has(edge)
+    }
+  }
+
+  find(picture).filter(edge => edge.contrast_in(seen) < min_contrast)
+}
+
+spec fn has_vanished(edge: Edge, seen: [List<Color>]) -> Bool {
+  seen[edge.cell.row][edge.cell.column] == seen[edge.neighbor().row][edge.neighbor().column]
+}
