@@ -6,7 +6,15 @@ pub type DotGroups = Int where 10 <= it <= 600
 pub type Diagonal = Int where 5 <= it <= 60
 
 pub type Pattern = stripes | slots | triads
-pub type Cabinet = wood | black | silver | cream | red
+
+// A cabinet with dials has a panel for them beside its screen.
+pub table Cabinet | has_dials: Bool {
+  wood            | true
+  black           | false
+  silver          | false
+  cream           | true
+  red             | true
+}
 
 // How far the red beam lands from the green one, in pixels of the picture. The blue beam misses by
 // as much the other way.
