@@ -1,0 +1,52 @@
+// Draws a tube's face as it looks through the curved glass.
+import shading { Rgb, Vec2, exp, rgb, vec2 }
+import ./canvas { Canvas, coverage, depth_inside }
+import ./image { Rect }
+import ./television { Percent }
+import ./tube { Face }
+
+// Flat glass would fill `area`. Curved glass draws back from its corners.
+pub data Glass { area: Rect, curve: Percent }
+
+// Offsets from the center run from -1 to 1 each way. Toward the rim the face turns away from the
+// viewer, so the part that's seen at an offset lies this many times further out.
+fn Glass.stretch(self, offset: Vec2) -> F32 {
+  bulge = 0.13 * F32(@curve) / 100
+  (1 + bulge * offset.length_squared()) / (1 + bulge)
+}
+
+// The offset on the face that's seen at a place in the tower.
+fn Glass.look_through(self, place: Vec2) -> Vec2 {
+  from_center = (place - @area.center) * 2
+  offset = vec2(from_center.x / @area.size.x, from_center.y / @area.size.y)
+  offset * @stretch(offset)
+}
+
+// How far a place is inside the rim. The rim bends with the picture, so no curve crops it.
+pub fn Glass.depth(self, place: Vec2) -> F32 {
+  flat = @area.center + @look_through(place).times(@area.size) / 2
+  depth_inside(@area, @area.size.x * (0.03 + 0.07 * F32(@curve) / 100), flat)
+}
+
+pub fn Glass.draw(self, edit target: Canvas, face: Face) {
+  (pixel_size, face_size) = (target.pixel_size, face.light.size())
+
+  // Averaging over a little more than one pixel keeps the dots from beating against the pixels.
+  footprint = vec2(1, 1) * max(1.5 * pixel_size * face_size.x / @area.size.x, 1)
+  target.paint(@area, (place, under) => {
+    offset = @look_through(place)
+    center = (offset + vec2(1, 1)).times(face_size) / 2
+    light = face.light.mean_over(Rect { center, size: footprint })
+    under.mix(light.map(expose) + reflection(offset), coverage(@depth(place), pixel_size))
+  })
+}
+
+// A dot is several times brighter than the white that it adds up to. As film does, this rolls the
+// brightest light off, where a file would cut it.
+fn expose(light: F32) -> F32 { 1 - exp(-1.1 * light) }
+
+// The gray of the unlit tube, and a faint gleam from the room.
+fn reflection(offset: Vec2) -> Rgb {
+  gleam = exp(-(offset - vec2(-0.55, -0.75)).times(vec2(2.4, 5)).length_squared())
+  rgb(0.8, 1, 1) * (0.005 - 0.002 * offset.length_squared() + 0.03 * gleam)
+}
