@@ -43,7 +43,7 @@ pub fn Glass.draw(self, edit target: Canvas, face: Face) {
 
 // A dot is several times brighter than the white that it adds up to. As film does, this rolls the
 // brightest light off, where a file would cut it.
-fn expose(light: F32) -> F32 { 1 - exp(-1.1 * light) }
+fn expose(light: F32) -> F32 { 1 - exp(-1.6 * light) }
 
 // The gray of the unlit tube, and a faint gleam from the room.
 fn reflection(offset: Vec2) -> Rgb {

@@ -6,17 +6,35 @@ import ./plan { Mistake }
 import ./preview
 import ./television { Percent }
 
+type ImageSize = Int where 100 <= it <= 10_000
+
 // Previews typed pixel art on a tower of old televisions, and reports the details that each blurs.
 data Options {
-  plan: cli.File,          // the picture and the sets
-  contrast: Percent = 15,  // flag details below this contrast, where black to white is 100
+  plan: cli.File,            // the picture and the sets
+  out: cli.FileOrDash,       // the PPM file to write, or - for standard output
+  contrast: Percent = 10,    // flag details below this contrast, where black to white is 100
+  pixels: ImageSize = 2400,  // the length of the image's longer side
 }
 
-Options is cli.Cli { plan as "PLAN", contrast as "-c --contrast" }
+Options is cli.Cli {
+  plan as "PLAN", out as "OUT", contrast as "-c --contrast", pixels as "-p --pixels"
+}
+
+type OutputIsPlan {}
 
 fn run(options: Options) {
-  made = preview.make(plan.parse(io.read_text(options.plan.path())), options.contrast)
-  io.write_stdout(made.report)
+  (plan_path, out) = (options.plan.path(), options.out.path())
+  if out is some(path) and io.is_same_file(plan_path, path) { fail OutputIsPlan {} }
+
+  made = preview.make(plan.parse(io.read_text(plan_path)), options.contrast, options.pixels)
+  io.save_or_print(out, add => add(made.image.ppm()))
+
+  // The report mustn't end up inside the image.
+  if options.out.text() is "-" | "/dev/stdout" | "/dev/fd/1" {
+    io.print_error(made.report.trim_end())
+  } else {
+    io.write_stdout(made.report)
+  }
 }
 
 fn describe(mistake: Mistake) -> Text {
@@ -28,6 +46,7 @@ fn main() -> u8 {
   run(options) catch failure {
     return match failure {
       Mistake(mistake) => io.report(1, "tvglow: {system.unquoted_line(describe(mistake))}")
+      OutputIsPlan(_) => io.report(2, "tvglow: the image would overwrite the plan")
       io.Error(e) => io.report(2, "tvglow: {e}")
     }
   }

@@ -1,5 +1,5 @@
 // These tests run the real main on a simulated machine.
-import server/scenarios { CommandResult, run_command }
+import server/scenarios { CommandResult, read_file, read_file_bytes, run_command, write_file }
 
 const two_sets = """
   picture
@@ -22,33 +22,58 @@ fn with_tool(scene: fn()) {
 test "the report names what each set blurs" with scenarios {
   expected = """
     The picture is 8 by 2, with 10 details (neighbors that differ).
-    A detail is blurred if its contrast on a set is below 15.
+    A detail is blurred if its contrast on a set is below 10.
 
     1. Crisp: keeps every detail
 
-    2. Soft: blurs 3 details
-      . and W in 3 places: contrast 100 as typed, 3 at worst
+    2. Soft: blurs 2 details
+      . and W in 2 places: contrast 100 as typed, 3 at worst
       row 1 |W.W.    |
 
     """
   with_tool(() => {
-    expect run_command("plan") == CommandResult { stdout: expected }
+    expect run_command("plan out -p 100") == CommandResult { stdout: expected }
   })
 }
 
 test "the chosen contrast decides what's flagged" with scenarios {
   with_tool(() => {
-    expect run_command("plan --contrast 0").stdout.count("keeps every detail") == 2
-    expect run_command("plan --contrast 100").stdout.count("blurs 10 details") == 2
-    expect run_command("plan --contrast 101").exit_code == 2
+    expect run_command("plan out -p 100 --contrast 0").stdout.count("keeps every detail") == 2
+    expect run_command("plan out -p 100 --contrast 100").stdout.count("blurs 10 details") == 2
+    expect run_command("plan out -p 100 --contrast 101").exit_code == 2
   })
 }
 
 test "a mistake in the plan exits with 1, and a missing plan with 2" with scenarios {
   with_tool(() => {
     mistake = "tvglow: line 2: beam must be a whole number from 10 to 300\n"
-    expect run_command("typo") == CommandResult { exit_code: 1, stderr: mistake }
-    expect run_command("x")
+    expect run_command("typo out") == CommandResult { exit_code: 1, stderr: mistake }
+    expect run_command("x out")
       == CommandResult { exit_code: 2, stderr: "tvglow: \"x\": no such file or folder\n" }
   })
+}
+
+test "the tower is saved as a PPM file" with scenarios {
+  with_tool(() => {
+    expect run_command("plan out -p 100").exit_code == 0
+    file = read_file_bytes("out") else panic("nothing was saved")
+    header = "P6\n70 100\n255\n"
+    expect file.starts_with(header) and file.size == header.size + 70 * 100 * 3
+  })
+}
+
+test "the plan is never overwritten, and a bad plan leaves the old image" with scenarios {
+  with_tool(() => {
+    expect run_command("plan ./plan")
+      == CommandResult { exit_code: 2, stderr: "tvglow: the image would overwrite the plan\n" }
+    expect read_file("plan") == two_sets
+
+    write_file("out", "old")
+    expect run_command("typo out").exit_code == 1
+    expect read_file("out") == "old"
+  })
+}
+
+test "an image that can't be saved exits with 2" with scenarios {
+  with_tool(() => { expect run_command("plan missing/out -p 100").exit_code == 2 })
 }

@@ -6,8 +6,6 @@ import ./television { Cabinet, Misalignment, Pattern, Television, Tier, max_misa
 // The tiers run from the top of the tower to the floor.
 pub data Plan { picture: Picture, tiers: List<Tier> } where tiers.size > 0
 
-pub fn Plan.sets(self) -> List<Television> { @tiers.flat_map(tier => tier) }
-
 // `line` counts from 1, and is none if the mistake is that something is missing.
 pub data Mistake { line: Int?, message: Text }
 

@@ -1,24 +1,35 @@
 // Shows a plan's picture on each of its sets.
+import ./cabinet
 import ./details
+import ./image { Image }
 import ./plan { Plan }
 import ./report
+import ./room
 import ./television { Percent }
+import ./tower
 import ./tube
 import ./viewer
 
-pub data Preview { report: Text }
+pub data Preview { image: Image, report: Text }
 
-pub fn make(plan: Plan, min_contrast: Percent) -> Preview {
+pub fn make(plan: Plan, min_contrast: Percent, longer_side: Int) -> Preview {
+  stacked = tower.stack(plan.tiers)
+  var canvas = room.draw(stacked, longer_side)
   var text = report.heading(plan.picture, min_contrast)
 
   // A face is large, so only one is held at a time.
-  for index, set in plan.sets() {
+  for index, placed in stacked.sets {
+    set = placed.set
     face = tube.show(plan.picture, set)
     seen = viewer.see(plan.picture, face, set.pattern)
     flagged = details.flag(plan.picture, seen, min_contrast)
     title = "{index + 1}. {set.name}"
     text.add(report.section(title, plan.picture, seen, flagged))
+
+    glass = cabinet.glass_of(placed)
+    cabinet.draw(edit canvas, placed)
+    glass.draw(edit canvas, face)
   }
 
-  Preview { report: text }
+  Preview { image: canvas.image, report: text }
 }

@@ -3,6 +3,12 @@
 set -eu
 
 printf 'picture\nW.W\n\nset Crisp\nsharpness 100\nset Soft\nsharpness 0\n' > plan
-"$PROGRAM" plan > report
+"$PROGRAM" --contrast 15 plan saved.ppm > report
 grep -qx '1. Crisp: keeps every detail' report
 grep -qx '2. Soft: blurs 2 details' report
+
+# A pipe gets the same image, and the report moves to standard error.
+for name in - /dev/stdout; do
+  "$PROGRAM" --contrast 15 plan "$name" 2> errors | cmp - saved.ppm
+  cmp report errors
+done
