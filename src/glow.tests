@@ -23,6 +23,6 @@ test "glow spreads evenly in all directions, and fades with distance" {
 
 test "glow moves light, and makes none" {
   face = red_square(each(30, 100))
-  mean = face.mean_over(Rect { center: face.size() / 2, size: face.size() })
+  mean = face.mean()
   expect (mean.r * 480 * 360).is_near(24 * 24, 0.1) and mean.g == 0 and mean.b == 0
 }

@@ -26,16 +26,22 @@ pub fn center_of(x: Int, y: Int) -> Vec2 { point(x, y) + vec2(0.5, 0.5) }
 pub fn round_down(x: F32) -> Int { x.floor().to_int() else panic("a coordinate isn't finite") }
 pub fn round_up(x: F32) -> Int { -round_down(-x) }
 
+pub fn Image.mean(self) -> Rgb { @mean_over(Rect { center: @size() / 2, size: @size() }) }
+
 // Each pixel counts by how much of it is inside the area. There's no light beyond the edges.
 pub fn Image.mean_over(self, area: Rect) -> Rgb {
   (from, to) = (area.top_left(), area.bottom_right())
   var total = shading.black
   for y in max(round_down(from.y), 0)..min(round_up(to.y), @height()) {
     row = @rows[y]
-    height = overlap(y, from.y, to.y)
+
+    // Each row is added up apart, since one F32 total would lose count over millions of pixels.
+    var row_total = shading.black
     for x in max(round_down(from.x), 0)..min(round_up(to.x), row.size) {
-      total += row[x] * (overlap(x, from.x, to.x) * height)
+      row_total += row[x] * overlap(x, from.x, to.x)
     }
+
+    total += row_total * overlap(y, from.y, to.y)
   }
 
   total / (area.size.x * area.size.y)

@@ -15,6 +15,7 @@ pub data Preview { image: Image, report: Text }
 pub fn make(plan: Plan, min_contrast: Percent, longer_side: Int) -> Preview {
   stacked = tower.stack(plan.tiers)
   var canvas = room.draw(stacked, longer_side)
+  cabinet.draw_aerial(edit canvas, stacked.sets[0])
   var text = report.heading(plan.picture, min_contrast)
 
   // A face is large, so only one is held at a time.
@@ -27,7 +28,7 @@ pub fn make(plan: Plan, min_contrast: Percent, longer_side: Int) -> Preview {
     text.add(report.section(title, plan.picture, seen, flagged))
 
     glass = cabinet.glass_of(placed)
-    cabinet.draw(edit canvas, placed)
+    cabinet.draw(edit canvas, placed, face.light.mean())
     glass.draw(edit canvas, face)
   }
 

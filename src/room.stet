@@ -15,7 +15,7 @@ pub fn draw(tower: Tower, longer_side: Int) -> Canvas {
   margin = F32(tower.boards[0].top) * 0.22
   bounds = Rect { center: vec2(0, floor / 2), size: point(tower.width, tower.height) }
 
-  // There's a second margin at the top, for the aerials.
+  // There's a second margin at the top, for the aerial.
   view = Rect {
     center: bounds.center - vec2(0, margin / 2),
     size: bounds.size + vec2(2, 3) * margin,
