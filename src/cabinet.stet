@@ -18,6 +18,8 @@ pub fn glass_of(placed: Placed) -> Glass {
   Glass { area: part(placed, 1.5, 1.4, 16, 12), curve: placed.set.curve }
 }
 
+pub fn label_area(placed: Placed) -> Rect { part(placed, 1.2, 14.35, 13, 1.15) }
+
 // The colors are as they look in a dim room.
 table paint_of(cabinet: Cabinet) -> u32 {
   :wood   => 0x54341e

@@ -2,6 +2,7 @@
 import ./cabinet
 import ./details
 import ./image { Image }
+import ./label
 import ./plan { Plan }
 import ./report
 import ./room
@@ -29,6 +30,7 @@ pub fn make(plan: Plan, min_contrast: Percent, longer_side: Int) -> Preview {
 
     glass = cabinet.glass_of(placed)
     cabinet.draw(edit canvas, placed, face.light.mean())
+    label.draw(edit canvas, cabinet.label_area(placed), title)
     glass.draw(edit canvas, face)
   }
 
