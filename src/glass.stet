@@ -22,6 +22,15 @@ fn Glass.look_through(self, place: Vec2) -> Vec2 {
   offset * @stretch(offset)
 }
 
+// Where in the tower a place in the picture is seen. This undoes `look_through`, by iteration.
+pub fn Glass.place_of(self, face: Face, in_picture: Vec2) -> Vec2 {
+  (texel, size) = (face.raster.to_face(in_picture), face.light.size())
+  on_face = vec2(texel.x / size.x, texel.y / size.y) * 2 - vec2(1, 1)
+  var offset = on_face
+  for _ in 0..12 { offset = on_face / @stretch(offset) }
+  @area.center + offset.times(@area.size) / 2
+}
+
 // How far a place is inside the rim. The rim bends with the picture, so no curve crops it.
 pub fn Glass.depth(self, place: Vec2) -> F32 {
   flat = @area.center + @look_through(place).times(@area.size) / 2

@@ -33,3 +33,13 @@ test "the picture is drawn the right way round" (curve: Percent) {
   )
   expect lit == [rgb(1, 0, 0), rgb(0, 1, 0), rgb(0, 0, 1), rgb(0, 0, 0)]
 }
+
+test "a place in the picture is found where it's drawn" (curve: Percent) {
+  glass = Glass { area: screen, curve }
+  face = tube.show(picture.parse(["WWWW", "WWWW", "WWWW"]), crisp)
+  for place in [vec2(0, 0), vec2(4, 3), vec2(1, 2.5), vec2(2, 1.5)] {
+    offset = glass.look_through(glass.place_of(face, place))
+    texel = (offset + vec2(1, 1)).times(face.light.size()) / 2
+    expect (face.raster.to_picture(texel) - place).length() < 0.0001
+  }
+}

@@ -14,6 +14,7 @@ data Options {
   out: cli.FileOrDash,       // the PPM file to write, or - for standard output
   contrast: Percent = 10,    // flag details below this contrast, where black to white is 100
   pixels: ImageSize = 2400,  // the length of the image's longer side
+  no_marks: Bool,            // leave the marks off the screens
 }
 
 Options is cli.Cli {
@@ -26,7 +27,8 @@ fn run(options: Options) {
   (plan_path, out) = (options.plan.path(), options.out.path())
   if out is some(path) and io.is_same_file(plan_path, path) { fail OutputIsPlan {} }
 
-  made = preview.make(plan.parse(io.read_text(plan_path)), options.contrast, options.pixels)
+  parsed = plan.parse(io.read_text(plan_path))
+  made = preview.make(parsed, options.contrast, options.pixels, has_marks: not options.no_marks)
   io.save_or_print(out, add => add(made.image.ppm()))
 
   // The report mustn't end up inside the image.

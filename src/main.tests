@@ -77,3 +77,12 @@ test "the plan is never overwritten, and a bad plan leaves the old image" with s
 test "an image that can't be saved exits with 2" with scenarios {
   with_tool(() => { expect run_command("plan missing/out -p 100").exit_code == 2 })
 }
+
+test "--no-marks changes the image, and not the report" with scenarios {
+  with_tool(() => {
+    expect run_command("plan marked -p 100") == run_command("plan clean -p 100 --no-marks")
+    expect run_command("plan unflagged -p 100 -c 0").exit_code == 0
+    expect read_file_bytes("clean") != read_file_bytes("marked")
+    expect read_file_bytes("clean") == read_file_bytes("unflagged")
+  })
+}

@@ -3,6 +3,7 @@ import ./cabinet
 import ./details
 import ./image { Image }
 import ./label
+import ./marks
 import ./plan { Plan }
 import ./report
 import ./room
@@ -13,7 +14,7 @@ import ./viewer
 
 pub data Preview { image: Image, report: Text }
 
-pub fn make(plan: Plan, min_contrast: Percent, longer_side: Int) -> Preview {
+pub fn make(plan: Plan, min_contrast: Percent, longer_side: Int, has_marks: Bool) -> Preview {
   stacked = tower.stack(plan.tiers)
   var canvas = room.draw(stacked, longer_side)
   cabinet.draw_aerial(edit canvas, stacked.sets[0])
@@ -32,6 +33,7 @@ pub fn make(plan: Plan, min_contrast: Percent, longer_side: Int) -> Preview {
     cabinet.draw(edit canvas, placed, face.light.mean())
     label.draw(edit canvas, cabinet.label_area(placed), title)
     glass.draw(edit canvas, face)
+    if has_marks { marks.draw(edit canvas, glass, face, flagged) }
   }
 
   Preview { image: canvas.image, report: text }

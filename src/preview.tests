@@ -1,0 +1,53 @@
+import ./image { center_of }
+import ./picture
+import ./television { Misalignment, Television }
+
+test "a mark lands on the lost boundary, and only on the set that lost it" {
+  two_sets = plan.parse("""
+    picture
+    R.
+
+    set Crisp
+    sharpness 100
+    dots stripes 20
+    beside Skewed
+    sharpness 100
+    dots stripes 20
+    misalignment 0.5 0
+    """)
+
+  stacked = tower.stack(two_sets.tiers)
+  frame = room.draw(stacked, 300)
+  screen = cabinet.glass_of(stacked.sets[1]).area
+  clean = make(two_sets, 10, 300, has_marks: false).image
+  var white_pixels = 0
+  for y, row in make(two_sets, 10, 300, has_marks: true).image.rows {
+    for x, light in row {
+      if light == clean.rows[y][x] { continue }
+      offset = frame.top_left + center_of(x, y) * frame.pixel_size - screen.center
+      expect offset.x.abs() < screen.size.x / 20 and offset.y.abs() < screen.size.y / 5
+      if light.g > 0.99 { white_pixels += 1 }
+    }
+  }
+
+  expect white_pixels > 20
+}
+
+type Tenths = Int where -40 <= it <= 40
+type Length = Int where 1 <= it <= 120
+type FewDots = Int where 10 <= it <= 24  // test/largest.sh tries the most.
+
+test "any set shows any shape of picture in real light" (
+  drawn: Television,
+  dot_groups: FewDots,
+  shift: (Tenths, Tenths),
+  shape: (Length, Length),
+) {
+  misalignment = Misalignment { right: F32(shift.0) / 10, down: F32(shift.1) / 10 }
+  letters = "WR.B".repeat(60)
+  art = picture.parse(List.filled_by(shape.1, y => letters[y..y + shape.0]))
+  one_set = Plan { picture: art, tiers: [[Television { ..drawn, dot_groups, misalignment }]] }
+  for row in make(one_set, 10, 100, has_marks: true).image.rows {
+    expect row.all(light => [light.r, light.g, light.b].all(level => 0 <= level < 1.1))
+  }
+}
