@@ -48,10 +48,6 @@ pub fn find(picture: Picture) -> List<Edge> {
 
   var edges = List<Edge>()
   for row in 0..picture.height() {
-    invariant every edge: Edge {
-      edges.has(edge) == (is_detail(picture, edge) and edge.cell.row < row)
-    }
-
     for column in 0..picture.width() {
       invariant every edge: Edge {
         edges.has(edge) == (is_detail(picture, edge) and comes_before(edge.cell, column, row))

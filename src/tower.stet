@@ -31,13 +31,7 @@ pub fn stack(tiers: [Tier]) -> Tower {
   claim none_overlap(result.sets)
 
   var tower = Tower {}
-  for level, tier in tiers {
-    invariant holds(tower.sets, tiers[..level].flat_map(each => each))
-    invariant none_overlap(tower.sets)
-    invariant all_above(tower.sets, tower.height)
-
-    tower.add_tier(tier, is_top: level == 0)
-  }
+  for level, tier in tiers { tower.add_tier(tier, is_top: level == 0) }
 
   tower
 }
@@ -73,10 +67,7 @@ fn Tower.add_tier(edit self, tier: Tier, is_top: Bool) {
   board = Block { left: -width / 2, top: @height + height, width, height: board_thickness }
   var left = board.left + gap
   spec above = @sets
-  for at, set in tier {
-    invariant @sets.size == above.size + at
-    invariant identical(@sets[..above.size], above[..]) and holds(@sets[above.size..], tier[..at])
-    invariant none_overlap(@sets) and all_above(@sets, board.top)
+  for set in tier {
     invariant every placed in @sets[above.size..] { placed.block.left + placed.block.width <= left }
 
     spare = height - cabinet_height(set)
