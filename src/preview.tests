@@ -1,4 +1,6 @@
-import ./image { center_of }
+import ./afar
+import ./canvas { Canvas }
+import ./image { Rect, center_of }
 import ./picture
 import ./television { Misalignment, Television }
 
@@ -50,4 +52,40 @@ test "any set shows any shape of picture in real light" (
   for row in make(one_set, 10, 100, has_marks: true).image.rows {
     expect row.all(light => [light.r, light.g, light.b].all(level => 0 <= level < 1.1))
   }
+}
+
+data Shown { drawn: Canvas, screen: Rect, dot_groups: Int, report: Text }
+
+// Makes the preview of a plan that has one set.
+fn show_one(typed: Str, pixels: Int) -> Shown {
+  one_set = plan.parse(typed)
+  stacked = tower.stack(one_set.tiers)
+  made = make(one_set, 10, pixels, has_marks: true)
+  Shown {
+    drawn: Canvas { ..room.draw(stacked, pixels), image: made.image },
+    screen: cabinet.glass_of(stacked.sets[0]).area,
+    dot_groups: stacked.sets[0].set.dot_groups,
+    report: made.report,
+  }
+}
+
+// test/gray.sh has a tower of finer dots.
+test "plain gray and white have no rainbow rings" {
+  set_time_limit(120s)
+  (color, name, settings, pixels) = each(
+    ("gray", "Small preview", "", 172),
+    ("gray", "Triads", "dots triads 200\ncurve 0", 766),
+    ("white", "White", "dots stripes 200\ncurve 0\nglow 0", 1533),
+    ("gray", "Lounge", "dots slots 200", 760),
+  )
+
+  shown = show_one("color o {color}\npicture\noooo\noooo\noooo\n\nset {name}\n{settings}", pixels)
+  expect afar.worst_tint(shown.drawn, shown.screen, shown.dot_groups) <= 5
+  expect shown.report == """
+    The picture is 4 by 3, with 0 details (neighbors that differ).
+    A detail is blurred if its contrast on a set is below 10.
+
+    1. {name}: keeps every detail
+
+    """
 }

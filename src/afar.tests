@@ -1,0 +1,44 @@
+// Helpers that look at a drawn screen from so far away that its dots merge.
+import colors { Color }
+import shading { Vec2, exp, vec2 }
+import ./canvas { Canvas }
+import ./image { Rect, center_of, point, round_down, round_up }
+
+// The blur's standard deviation in pixels: one group of dots, or two pixels if that's more.
+fn deviation(drawn: Canvas, screen: Rect, dot_groups: Int) -> F32 {
+  max(screen.size.x / drawn.pixel_size / F32(dot_groups), 2)
+}
+
+// The blurred color at an offset from the screen's center, which runs from -1 to 1 each way.
+pub fn color_at(drawn: Canvas, screen: Rect, dot_groups: Int, offset: Vec2) -> Color {
+  radius = deviation(drawn, screen, dot_groups)
+  center = (screen.center + offset.times(screen.size) / 2 - drawn.top_left) / drawn.pixel_size
+  var light = shading.black, total: F32 = 0
+  for y in round_down(center.y - 4 * radius)..round_up(center.y + 4 * radius) {
+    row = drawn.image.rows.get(y) else continue
+    for x in round_down(center.x - 4 * radius)..round_up(center.x + 4 * radius) {
+      pixel = row.get(x) else continue
+      weight = exp(-((center_of(x, y) - center) / radius).length_squared() / 2)
+      light += pixel.map(shading.saturate) * weight  // A file holds only this range.
+      total += weight
+    }
+  }
+
+  image.to_color(light / total)
+}
+
+// The most by which red, green and blue differ, out of 255, at a grid of places on a 4:3 picture.
+// The grid keeps clear of the picture's sides, and below the gleam.
+pub fn worst_tint(drawn: Canvas, screen: Rect, dot_groups: Int) -> Int {
+  reach = 0.8 - 6 * deviation(drawn, screen, dot_groups) * drawn.pixel_size / screen.size.x
+  var worst = 0
+  for y in -2..=5 {
+    for x in -9..=9 {
+      color = color_at(drawn, screen, dot_groups, point(x, y).times(vec2(reach / 9, 0.13)))
+      (red, green, blue) = (Int(color.red()), Int(color.green()), Int(color.blue()))
+      worst = max(worst, max(red, max(green, blue)) - min(red, min(green, blue)))
+    }
+  }
+
+  worst
+}
