@@ -1,6 +1,6 @@
 import colors
 import ./afar
-import ./image { point, round_down }
+import ./image { Image, point, round_down }
 import ./picture
 import ./television { BeamWidth, Pattern, Television }
 
@@ -87,4 +87,71 @@ test "white stays white where the dots nearly line up with the pixels" {
   for exact_fit in [20, 30, 40, 60, 90, 120, 180, 240, 300, 360, 420, 480] {
     expect afar.worst_tint(drawn(face, curve, exact_fit + 2), screen, set.dot_groups) <= 5
   }
+}
+
+// The middle of a screen, which is clear of the picture's edges and the gleam.
+fn middle(face: Face, pixels: Int) -> Image {
+  whole = drawn(face, 0, pixels).image
+  (left, top) = (whole.width() / 4, whole.height() * 3 / 8)
+  Image.filled_by(whole.width() / 2, whole.height() / 2, (x, y) => whole.rows[top + y][left + x])
+}
+
+fn standard_deviation(levels: [F32]) -> F32 {
+  mean = levels.sum() / F32(levels.size)
+  (levels.sum(level => (level - mean).powi(2)) / F32(levels.size)).sqrt()
+}
+
+// How strong the level bands in an image are.
+fn banding(shown: Image) -> F32 {
+  standard_deviation(shown.rows.map(row => row.sum(light => light.g) / F32(row.size)))
+}
+
+// The next tests keep gray from being bought with blur or dimness. Their figures are those of the
+// look that the owner asked to keep.
+
+test "dots are plain where a group of them has six pixels or more" {
+  (pattern, pixels, wanted) = each(
+    (Pattern.stripes, 121, F32(0.767)),
+    (Pattern.stripes, 900, F32(0.768)),
+    (Pattern.slots, 121, F32(0.755)),
+    (Pattern.slots, 170, F32(0.76)),
+    (Pattern.triads, 121, F32(0.606)),
+    (Pattern.triads, 141, F32(0.64)),
+  )
+
+  shown = middle(plain_face(255, 12, Television { ..crisp, pattern }), pixels)
+  strength = standard_deviation(shown.rows.flat_map(row => row.map(light => light.r - light.g)))
+  expect strength > 0.9 * wanted
+}
+
+test "a screen keeps its brightness, whether its dots merge or not" {
+  (level, pixels, wanted) = each(
+    (128, 31, 148),
+    (128, 113, 143),
+    (128, 437, 132),
+    (255, 31, 231),
+    (255, 113, 218),
+    (255, 437, 197),
+  )
+
+  face = plain_face(u8(level), 12, Television { name: "A", dot_groups: 40 })
+  expect (Int(image.to_color(middle(face, pixels).mean()).green()) - wanted).abs() <= 5
+}
+
+test "scan lines that are three pixels apart show, even where the dots merge" {
+  face = plain_face(128, 24, Television { ..crisp, dot_groups: each(60, 100), beam_width: 50 })
+  expect banding(middle(face, 110)) > 0.9 * 0.142
+}
+
+test "columns that are two pixels wide show, even where the dots merge" {
+  art = picture.parse(List.filled(36, "W.".repeat(24)[..]))
+  shown = middle(tube.show(art, Television { ..crisp, dot_groups: 100 }), 110)
+  expect standard_deviation(shown.rows[0].map(light => light.g)) > 0.9 * 0.328
+}
+
+// The lines are under a pixel apart, so any bands are the set's own.
+test "a thin beam's moiré shows" {
+  face =
+    plain_face(128, 72, Television { ..crisp, pattern: :triads, dot_groups: 37, beam_width: 10 })
+  expect banding(middle(face, 70)) > 0.9 * 0.073
 }

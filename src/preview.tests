@@ -1,3 +1,4 @@
+import shading { vec2 }
 import ./afar
 import ./canvas { Canvas }
 import ./image { Rect, center_of }
@@ -88,4 +89,66 @@ test "plain gray and white have no rainbow rings" {
     1. {name}: keeps every detail
 
     """
+}
+
+test "misalignment keeps its fringes in a small image" {
+  typed = """
+    picture
+    ..WWWW..
+    ..WWWW..
+    ..WWWW..
+
+    set Fringed
+    dots stripes 90
+    sharpness 100
+    misalignment 0.5 0
+    """
+  shown = show_one(typed, 345)
+  left = afar.color_at(shown.drawn, shown.screen, shown.dot_groups, vec2(-0.54, 0))
+  right = afar.color_at(shown.drawn, shown.screen, shown.dot_groups, vec2(0.54, 0))
+  expect left.blue() > 200 and left.red() < 100 and left.green() < 100
+  expect right.red() > 200 and right.green() < 100 and right.blue() < 100
+  expect shown.report == """
+    The picture is 8 by 3, with 6 details (neighbors that differ).
+    A detail is blurred if its contrast on a set is below 10.
+
+    1. Fringed: keeps every detail
+
+    """
+}
+
+test "a perfect set flags close shades, not red on an equally bright green, and shows its dots" {
+  typed = """
+    color a #808080
+    color b #888888
+    color r #ff0000
+    color g #009400
+    picture
+    aabb
+    rrgg
+
+    set Perfect
+    dots stripes 60
+    sharpness 100
+    beam 30
+    glow 0
+    """
+  shown = show_one(typed, 1200)
+  expect shown.report == """
+    The picture is 4 by 2, with 6 details (neighbors that differ).
+    A detail is blurred if its contrast on a set is below 10.
+
+    1. Perfect: blurs 1 detail
+      a and b in 1 place: contrast 3 as typed, 3 at worst
+      row 1 | ab |
+
+    """
+
+  // One group of dots, on the gray scan line, has a pixel of each pure color.
+  on_line = shown.screen.center - vec2(0.2, 0.16).times(shown.screen.size)
+  pixel = (on_line - shown.drawn.top_left) / shown.drawn.pixel_size
+  group = shown.drawn.image.rows[image.round_down(pixel.y)][image.round_down(pixel.x)..][..12]
+  expect group.any(light => light.r > 0.8 and light.g + light.b < 0.03)
+  expect group.any(light => light.g > 0.8 and light.r + light.b < 0.03)
+  expect group.any(light => light.b > 0.8 and light.r + light.g < 0.03)
 }
