@@ -1,6 +1,7 @@
 // Draws a tube's face as it looks through the curved glass.
 import shading { Rgb, Vec2, exp, rgb, vec2 }
 import ./canvas { Canvas, coverage, depth_inside }
+import ./film
 import ./image { Rect }
 import ./television { Percent }
 import ./tube { Face }
@@ -8,18 +9,31 @@ import ./tube { Face }
 // Flat glass would fill `area`. Curved glass draws back from its corners.
 pub data Glass { area: Rect, curve: Percent }
 
-// Offsets from the center run from -1 to 1 each way. Toward the rim the face turns away from the
-// viewer, so the part that's seen at an offset lies this many times further out.
+// Offsets from the center run from -1 to 1 each way.
+fn Glass.offset_of(self, place: Vec2) -> Vec2 {
+  from_center = (place - @area.center) * 2
+  vec2(from_center.x / @area.size.x, from_center.y / @area.size.y)
+}
+
+fn Glass.bulge(self) -> F32 { 0.13 * F32(@curve) / 100 }
+
+// Toward the rim the face turns away from the viewer, so the part that's seen at an offset lies
+// this many times further out.
 fn Glass.stretch(self, offset: Vec2) -> F32 {
-  bulge = 0.13 * F32(@curve) / 100
-  (1 + bulge * offset.length_squared()) / (1 + bulge)
+  (1 + @bulge() * offset.length_squared()) / (1 + @bulge())
 }
 
 // The offset on the face that's seen at a place in the tower.
 fn Glass.look_through(self, place: Vec2) -> Vec2 {
-  from_center = (place - @area.center) * 2
-  offset = vec2(from_center.x / @area.size.x, from_center.y / @area.size.y)
+  offset = @offset_of(place)
   offset * @stretch(offset)
+}
+
+// How much of the face a small step covers along each axis, where flat glass gives 1. This is the
+// slope of `look_through`. The glass ends with its area, so it gets no steeper past that.
+fn Glass.slope(self, place: Vec2) -> Vec2 {
+  offset = @offset_of(place).map(part => part.clamp(-1, 1))
+  vec2(1, 1) * @stretch(offset) + offset.times(offset) * (2 * @bulge() / (1 + @bulge()))
 }
 
 // Where in the tower a place in the picture is seen. This undoes `look_through`, by iteration.
@@ -39,20 +53,15 @@ pub fn Glass.depth(self, place: Vec2) -> F32 {
 
 pub fn Glass.draw(self, edit target: Canvas, face: Face) {
   (pixel_size, face_size) = (target.pixel_size, face.light.size())
-
-  // Averaging over a little more than one pixel keeps the dots from beating against the pixels.
-  footprint = vec2(1, 1) * max(1.5 * pixel_size * face_size.x / @area.size.x, 1)
+  texels_per_pixel = pixel_size * face_size.x / @area.size.x
+  exposed = film.expose(face.light, texels_per_pixel)
   target.paint(@area, (place, under) => {
     offset = @look_through(place)
     center = (offset + vec2(1, 1)).times(face_size) / 2
-    light = face.light.mean_over(Rect { center, size: footprint })
-    under.mix(light.map(expose) + reflection(offset), coverage(@depth(place), pixel_size))
+    light = exposed.light_for(Rect { center, size: @slope(place) * texels_per_pixel })
+    under.mix(light + reflection(offset), coverage(@depth(place), pixel_size))
   })
 }
-
-// A dot is several times brighter than the white that it adds up to. As film does, this rolls the
-// brightest light off, where a file would cut it.
-fn expose(light: F32) -> F32 { 1 - exp(-1.6 * light) }
 
 // The gray of the unlit tube, and a faint gleam from the room.
 fn reflection(offset: Vec2) -> Rgb {

@@ -46,6 +46,15 @@ test "a place in the picture is found where it's drawn" (curve: Percent) {
   }
 }
 
+test "the glass's slope is how fast the face goes by" (curve: Percent) {
+  glass = Glass { area: screen, curve }
+  for place in [screen.center, vec2(30, 60), vec2(170, 0)] {
+    across = glass.look_through(place + vec2(1, 0)) - glass.look_through(place - vec2(1, 0))
+    down = glass.look_through(place + vec2(0, 1)) - glass.look_through(place - vec2(0, 1))
+    expect (vec2(across.x, down.y).times(screen.size) / 4 - glass.slope(place)).length() < 0.001
+  }
+}
+
 fn drawn(face: Face, curve: Percent, pixels: Int) -> Canvas {
   var target = Canvas(screen, pixels)
   Glass { area: screen, curve }.draw(edit target, face)
@@ -87,6 +96,13 @@ test "white stays white where the dots nearly line up with the pixels" {
   for exact_fit in [20, 30, 40, 60, 90, 120, 180, 240, 300, 360, 420, 480] {
     expect afar.worst_tint(drawn(face, curve, exact_fit + 2), screen, set.dot_groups) <= 5
   }
+}
+
+// This is where the cubic overshoots the most.
+test "gray stays gray with four pixels to a group, and no glow" {
+  face =
+    plain_face(each(140, 200, 230), 6, Television { ..crisp, pattern: :stripes, beam_width: 200 })
+  expect afar.worst_tint(drawn(face, 0, each(79, 81)), screen, crisp.dot_groups) <= 5
 }
 
 // The middle of a screen, which is clear of the picture's edges and the gleam.

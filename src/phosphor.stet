@@ -5,7 +5,7 @@ import ./beam { Primary }
 import ./image { Image }
 import ./television { Pattern }
 
-const dot_width = 4
+pub const dot_width = 4
 pub const group_width = 3 * dot_width
 const slot_height = 12
 

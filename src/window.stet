@@ -2,12 +2,12 @@
 import shading { Rgb }
 import ./image { Image, round_down, round_up }
 
-// How much each texel from `first` on counts toward one mean, along one axis.
+// How much each of its pixels from `first` on counts toward one mean, along one axis.
 pub type Window { first: Int, weights: List<F32> }
 
 // Weighs a span evenly, and slides it over one repeat of the dot pattern. An evenly lit area then
 // looks even, however the span falls on the dots.
-pub fn box(start: F32, length: F32, repeat: Int) -> Window {
+pub fn box(start: F32, length: F32, repeat: Int = 1) -> Window {
   span = max(length, 1)  // Nothing finer than a texel is on the face.
   from = start + (length - span - F32(repeat - 1)) / 2
   first = round_down(from)
@@ -21,6 +21,26 @@ pub fn box(start: F32, length: F32, repeat: Int) -> Window {
   Window { first, weights }
 }
 
+// For one of a line of samples that are `spacing` apart. It keeps the detail that they can hold,
+// and takes out finer patterns, which would beat against them.
+pub fn cubic(center: F32, spacing: F32) -> Window {
+  require spacing >= 1
+
+  first = round_up(center - 0.5 - 2 * spacing)
+  count = round_up(center - 0.5 + 2 * spacing) - first
+  (start, step) = ((F32(first) + 0.5 - center) / spacing, 1 / spacing)
+  var weights = List.filled_by(count, at => cubic_weight((start + F32(at) * step).abs()))
+  scale = 1 / weights.sum()
+  for edit weight in weights { weight *= scale }
+  Window { first, weights }
+}
+
+// Keys's curve, with a = -0.6. It dips below 0 between 1 and 2, which keeps edges sharp. A deeper
+// dip would tint small dots, because a file can't hold the overshoot beside them.
+fn cubic_weight(x: F32) -> F32 {
+  if x < 1 { (1.4 * x - 2.4) * x * x + 1 } else { -0.6 * (x - 1) * (x - 2) * (x - 2) }
+}
+
 // There's no light beyond the edges of the image.
 pub fn weighted_mean(source: Image, across: Window, down: Window) -> Rgb {
   var total = shading.black
@@ -32,6 +52,19 @@ pub fn weighted_mean(source: Image, across: Window, down: Window) -> Rgb {
   }
 
   total
+}
+
+// The weighted means for a row of windows. They share the sums down each column, which is faster,
+// and keeps an F32 total from losing count over millions of pixels.
+pub fn weighted_means(source: Image, columns: [Window], down: Window) -> List<Rgb> {
+  var line = List.filled(source.width(), shading.black)
+  for y in max(down.first, 0)..min(down.end(), source.height()) {
+    weight = down.weights[y - down.first]
+    for x, light in source.rows[y] { line[x] += light * weight }
+  }
+
+  (merged, only_row) = (Image { rows: [line] }, box(0, 1))
+  columns.map(across => weighted_mean(merged, across, only_row))
 }
 
 fn Window.end(self) -> Int { @first + @weights.size }
