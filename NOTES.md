@@ -1,8 +1,7 @@
 # Notes
 
 ## Open questions
-- Should two shades that were *typed* closer than the chosen contrast be flagged? They differed, and they're below it afterward, so today they are, even on a perfect set. The report gives their typed contrast, to tell them from what the set did.
-- SPEC.md doesn't define contrast. Here it's a distance between colors, and not just between brightnesses, so that red on an equally bright green counts as a detail that color bleed can destroy.
+- Does the picture's edge, which rule 7 exempts, include the fade that smear gives it? Today it does. Glow is worked out once for each group of dots, so it tints a steep fade, at any `--pixels`: by about 8 of 255 for a picture 4 wide, on `dots stripes 50` with `glow 100`. Mending the glow would change some reports.
 
 ## Rules that must always hold
 1. Each phosphor dot emits only its own color before glow is added.
@@ -11,15 +10,19 @@
 4. The beam widens with brightness.
 5. Every set that I describe is in the tower and shows my whole picture, and no set covers another.
 6. A mistake in my plan is pointed out and never guessed at, and a run never overwrites my plan.
+7. The size of the image never adds a color that the set wouldn't show. Blur the image's light by a bell curve whose standard deviation is one group of dots, or two image pixels if that's more. Plain gray or white on a set with no misalignment then has red, green and blue within 5 of each other, out of 255. The picture's edges and the gleam are exempt.
+8. I can still see the dots wherever the image has room for them, which is six pixels or more to a group. Smaller dots may fade or merge.
 
 ## Other rules
-- Contrast is √(0.3 Δr² + 0.6 Δg² + 0.1 Δb²) of the sRGB values, in percent and rounded down.
+- Contrast is a distance between colors, so red on an equally bright green has some. It's √(0.3 Δr² + 0.6 Δg² + 0.1 Δb²) of the sRGB values, in percent and rounded down.
+- Shades typed closer than the chosen contrast are flagged if they end below it, even on a perfect set. The report gives their typed contrast too.
 - A pixel's color on a set is measured after glow, from just far enough away for the dots to merge. So coarse dots cost contrast. A set's size and curve, the image's exposure and `--pixels` don't change what's flagged.
 - Two letters of the same color aren't a detail, and nor are diagonal neighbors.
 - Each row of the picture is one scan line. Smear, beam width and misalignment are measured in the picture's pixels.
 - A wide beam, misalignment and glow do carry light into nearby rows. Rule 2 is about the signal.
 - Screens are 4:3. The picture is centered, with square pixels and a margin. Light that's smeared or misaligned past the rim is lost.
 - A beam that's thinner than the slots or triads makes moiré, which counts in what's measured.
+- The image rolls the brightest light off, as film does. So a screen looks dimmer, and its bright colors paler, where its dots show than where they merge.
 - Each tier stands on a board, and a short set below the top tier stands on a crate. Nothing checks that the tower would balance.
 - Labels are in capitals, with ? for a character that the font lacks. The report has the name as typed.
 - Giving a set the same setting twice, or a letter two colors, is a mistake. A `color` line may replace a standard letter's color.
