@@ -27,14 +27,21 @@ pub fn color_at(drawn: Canvas, screen: Rect, dot_groups: Int, offset: Vec2) -> C
   image.to_color(light / total)
 }
 
+// The room's light is a little blue, and gleams in an oval at the upper left.
+fn is_in_gleam(offset: Vec2) -> Bool {
+  ((offset.x + 0.55) / 0.42).powi(2) + ((offset.y + 0.75) / 0.2).powi(2) < 1
+}
+
 // The most by which red, green and blue differ, out of 255, at a grid of places on a 4:3 picture.
-// The grid keeps clear of the picture's sides, and below the gleam.
+// The grid leaves out only the picture's edges and the gleam.
 pub fn worst_tint(drawn: Canvas, screen: Rect, dot_groups: Int) -> Int {
   reach = 0.8 - 6 * deviation(drawn, screen, dot_groups) * drawn.pixel_size / screen.size.x
   var worst = 0
-  for y in -2..=5 {
+  for y in -6..=6 {
     for x in -9..=9 {
-      color = color_at(drawn, screen, dot_groups, point(x, y).times(vec2(reach / 9, 0.13)))
+      offset = point(x, y).times(vec2(reach / 9, 0.13))
+      if is_in_gleam(offset) { continue }
+      color = color_at(drawn, screen, dot_groups, offset)
       (red, green, blue) = (Int(color.red()), Int(color.green()), Int(color.blue()))
       worst = max(worst, max(red, max(green, blue)) - min(red, min(green, blue)))
     }
