@@ -1,7 +1,7 @@
 # Notes
 
 ## Open questions
-- Does the picture's edge, which rule 7 exempts, include the fade that smear gives it? Today it does. Glow is worked out once for each group of dots, so it tints a steep fade, at any `--pixels`: by about 8 of 255 for a picture 4 wide, on `dots stripes 50` with `glow 100`. Mending the glow would change some reports.
+- May reports change a little? In the image, red's and blue's glow is centered on their own dots, as rule 7 needs. Colors are still measured with that glow up to one dot off, since the owner asked that no report change. Measuring the centered glow would be truer and simpler. The example's first set would then blur 249 details and not 247, and its last 98 and not 104.
 
 ## Rules that must always hold
 1. Each phosphor dot emits only its own color before glow is added.
@@ -10,7 +10,7 @@
 4. The beam widens with brightness.
 5. Every set that I describe is in the tower and shows my whole picture, and no set covers another.
 6. A mistake in my plan is pointed out and never guessed at, and a run never overwrites my plan.
-7. The size of the image never adds a color that the set wouldn't show. Blur the image's light by a bell curve whose standard deviation is one group of dots, or two image pixels if that's more. Plain gray or white on a set with no misalignment then has red, green and blue within 5 of each other, out of 255. The picture's edges and the gleam are exempt.
+7. The size of the image never adds a color that the set wouldn't show. Blur the image's light by a bell curve whose standard deviation is one group of dots, or two image pixels if that's more. Plain gray or white on a set with no misalignment then has red, green and blue within 5 of each other, out of 255. The picture's edges and the gleam are exempt, but not the fade that smear makes further in.
 8. I can still see the dots wherever the image has room for them, which is six pixels or more to a group. Smaller dots may fade or merge.
 
 ## Other rules

@@ -32,8 +32,13 @@ fn is_in_gleam(offset: Vec2) -> Bool {
   ((offset.x + 0.55) / 0.42).powi(2) + ((offset.y + 0.75) / 0.2).powi(2) < 1
 }
 
-// The most by which red, green and blue differ, out of 255, at a grid of places on a 4:3 picture.
-// The grid leaves out only the picture's edges and the gleam.
+// The most by which red, green and blue differ, out of 255.
+pub fn tint(color: Color) -> Int {
+  (red, green, blue) = (Int(color.red()), Int(color.green()), Int(color.blue()))
+  max(red, max(green, blue)) - min(red, min(green, blue))
+}
+
+// Looks at a grid of places on a 4:3 picture, which leaves out the picture's edges and the gleam.
 pub fn worst_tint(drawn: Canvas, screen: Rect, dot_groups: Int) -> Int {
   reach = 0.8 - 6 * deviation(drawn, screen, dot_groups) * drawn.pixel_size / screen.size.x
   var worst = 0
@@ -41,9 +46,7 @@ pub fn worst_tint(drawn: Canvas, screen: Rect, dot_groups: Int) -> Int {
     for x in -9..=9 {
       offset = point(x, y).times(vec2(reach / 9, 0.13))
       if is_in_gleam(offset) { continue }
-      color = color_at(drawn, screen, dot_groups, offset)
-      (red, green, blue) = (Int(color.red()), Int(color.green()), Int(color.blue()))
-      worst = max(worst, max(red, max(green, blue)) - min(red, min(green, blue)))
+      worst = max(worst, tint(color_at(drawn, screen, dot_groups, offset)))
     }
   }
 

@@ -1,6 +1,5 @@
 import ./television { Misalignment, Television }
 import ./tube
-import ./viewer
 
 fn gray(level: u8) -> Color { colors.rgb(level, level, level) }
 
@@ -30,7 +29,7 @@ fn upright_bars() -> Picture { picture.parse(List.filled(16, "W.W.W.W.W.W.W.W.")
 fn level_bars() -> Picture { picture.parse("WWWWWWWW\n........\n".repeat(8).lines()) }
 
 fn percent_flagged(art: Picture, set: Television) -> Int {
-  seen = viewer.see(art, tube.show(art, set), set.pattern)
+  seen = tube.show(art, set).seen
   100 * flag(art, seen, 20).size / find(art).size
 }
 

@@ -9,7 +9,7 @@ const crisp = Television { name: "A", sharpness: 100, dot_groups: 20, beam_width
 
 test "no curve hides any of the picture" (curve: Percent) {
   glass = Glass { area: screen, curve }
-  face = tube.show(picture.parse(["WWWW", "WWWW", "WWWW"]), crisp)
+  face = tube.show(picture.parse(["WWWW", "WWWW", "WWWW"]), crisp).face
   corner = face.raster.top_left * 2 - face.light.size()
   for y in -20..120 {
     for x in 10..190 {
@@ -29,7 +29,10 @@ test "curved glass draws back from the corners, and flat glass doesn't" {
 
 test "the picture is drawn the right way round" (curve: Percent) {
   var target = Canvas(screen, 16)
-  Glass { area: screen, curve }.draw(edit target, tube.show(picture.parse(["RG", "B."]), crisp))
+  Glass { area: screen, curve }.draw(
+    edit target,
+    tube.show(picture.parse(["RG", "B."]), crisp).face,
+  )
   lit = [(5, 3), (10, 3), (5, 8), (10, 8)].map(
     ((x, y)) => target.image.rows[y][x].map(v => shading.step(0.3, v))
   )
@@ -38,7 +41,7 @@ test "the picture is drawn the right way round" (curve: Percent) {
 
 test "a place in the picture is found where it's drawn" (curve: Percent) {
   glass = Glass { area: screen, curve }
-  face = tube.show(picture.parse(["WWWW", "WWWW", "WWWW"]), crisp)
+  face = tube.show(picture.parse(["WWWW", "WWWW", "WWWW"]), crisp).face
   for place in [vec2(0, 0), vec2(4, 3), vec2(1, 2.5), vec2(2, 1.5)] {
     offset = glass.look_through(glass.place_of(face, place))
     texel = (offset + vec2(1, 1)).times(face.light.size()) / 2
@@ -64,7 +67,7 @@ fn drawn(face: Face, curve: Percent, pixels: Int) -> Canvas {
 // A face that shows a 4:3 picture of one gray.
 fn plain_face(level: u8, rows: Int, set: Television) -> Face {
   palette = Map.of_pairs([('o', colors.rgb(level, level, level))])
-  tube.show(picture.parse(List.filled(rows, "o".repeat(rows * 4 / 3)[..]), palette), set)
+  tube.show(picture.parse(List.filled(rows, "o".repeat(rows * 4 / 3)[..]), palette), set).face
 }
 
 // What matters is how many pixels a group of dots gets, so a few dots on a small image will do.
@@ -77,15 +80,36 @@ test "gray stays gray on any aligned set, at any size" (
   dot_groups: FewDots,
   curve: Percent,
   glow: Percent,
+  sharpness: Percent,
   beam_width: BeamWidth,
   darkness: u8,
   rows: Rows,
   pixels: FewPixels,
 ) {
   set_time_limit(120s)
-  set = Television { ..crisp, pattern, dot_groups, glow, beam_width }
+  set = Television { name: "A", pattern, dot_groups, glow, sharpness, beam_width }
   face = plain_face(255 - darkness, rows, set)
   expect afar.worst_tint(drawn(face, curve, pixels), screen, dot_groups) <= 5
+}
+
+// Smear fades a coarse picture over most of the screen. Glow that isn't centered on its own dots
+// tints that fade by up to 15.
+test "white stays white in a long fade, under the strongest glow" {
+  (pattern, dot_groups, beam_width, pixels) = each(
+    (Pattern.slots, 13, 13, 233),
+    (Pattern.stripes, 21, 67, 358),
+    (Pattern.triads, 10, 10, 120),
+  )
+
+  set = Television { name: "A", pattern, dot_groups, beam_width, sharpness: 0, glow: 100 }
+  shown = drawn(plain_face(255, 3, set), 0, pixels)
+  expect afar.worst_tint(shown, screen, dot_groups) <= 5
+
+  // The rim cuts the light off between a blue dot and a red one, so this keeps two groups from it.
+  reach = 1 - 4 / F32(dot_groups)
+  for step in -9..=9 {
+    expect afar.tint(afar.color_at(shown, screen, dot_groups, point(step, 0) * reach / 9)) <= 2
+  }
 }
 
 // Dots beat most slowly against the pixels when a whole number of one nearly fits the other.
@@ -161,7 +185,7 @@ test "scan lines that are three pixels apart show, even where the dots merge" {
 
 test "columns that are two pixels wide show, even where the dots merge" {
   art = picture.parse(List.filled(36, "W.".repeat(24)[..]))
-  shown = middle(tube.show(art, Television { ..crisp, dot_groups: 100 }), 110)
+  shown = middle(tube.show(art, Television { ..crisp, dot_groups: 100 }).face, 110)
   expect standard_deviation(shown.rows[0].map(light => light.g)) > 0.9 * 0.328
 }
 

@@ -1,11 +1,11 @@
-import shading { rgb }
+import ./television { Pattern }
 
 fn red_square(glow: Percent) -> Image {
   var face = Image.filled_by(480, 360, (x, y) => {
     if 228 <= x < 252 and 168 <= y < 192 { rgb(1, 0, 0) } else { shading.black }
   })
 
-  add(edit face, glow)
+  _ = add(edit face, glow)
   face
 }
 
@@ -25,4 +25,20 @@ test "glow moves light, and makes none" {
   face = red_square(each(30, 100))
   mean = face.mean()
   expect (mean.r * 480 * 360).is_near(24 * 24, 0.1) and mean.g == 0 and mean.b == 0
+}
+
+test "centered glow spreads each color alike around its own dots" {
+  // Each gun lights the same shape of its own dots, so each color lies one dot from the next.
+  (pattern, top) = (each(Pattern.all), each(36, 40, 44))
+  var face = phosphor.light_dots(pattern, 120, 90, (gun, x, y) => {
+    if 48 <= x - Int(gun) * dot_width < 72 and top <= y < top + 4 { 1 } else { 0 }
+  })
+
+  add(edit face, each(0, 40, 100)).apply(edit face)
+  for row in face.rows {
+    for x in dot_width..row.size - dot_width {
+      expect row[x - dot_width].r.is_near(row[x].g, 0.00001)
+      expect row[x + dot_width].b.is_near(row[x].g, 0.00001)
+    }
+  }
 }

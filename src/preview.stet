@@ -9,8 +9,7 @@ import ./report
 import ./room
 import ./television { Percent }
 import ./tower
-import ./tube
-import ./viewer
+import ./tube { Showing }
 
 pub data Preview { image: Image, report: Text }
 
@@ -23,8 +22,7 @@ pub fn make(plan: Plan, min_contrast: Percent, longer_side: Int, has_marks: Bool
   // A face is large, so only one is held at a time.
   for index, placed in stacked.sets {
     set = placed.set
-    face = tube.show(plan.picture, set)
-    seen = viewer.see(plan.picture, face, set.pattern)
+    Showing { face, seen } = tube.show(plan.picture, set)
     flagged = details.flag(plan.picture, seen, min_contrast)
     title = "{index + 1}. {set.name}"
     text.add(report.section(title, plan.picture, seen, flagged))

@@ -1,5 +1,6 @@
 // Shows a picture on one set's tube. The face is still flat here, and its resolution depends only
 // on the set, so what's measured on it doesn't change with the size of the output.
+import colors { Color }
 import shading { Vec2 }
 import ./beam { Sweep }
 import ./glow
@@ -8,6 +9,7 @@ import ./phosphor { group_width }
 import ./picture { Picture }
 import ./signal
 import ./television { Television }
+import ./viewer
 
 // Where the picture lies on a face, in texels.
 pub data Raster { top_left: Vec2, pixel_size: F32 }
@@ -25,10 +27,17 @@ fn fit(picture_size: Vec2, face_size: Vec2) -> Raster {
   Raster { top_left: (face_size - picture_size * pixel_size) / 2, pixel_size }
 }
 
-pub fn show(picture: Picture, set: Television) -> Face {
+// `seen` has the color that a viewer sees for each pixel of the picture, row by row.
+pub data Showing { face: Face, seen: List<List<Color>> }
+
+pub fn show(picture: Picture, set: Television) -> Showing {
   var face = scan(picture, set)
-  glow.add(edit face.light, set.glow)
-  face
+  centering = glow.add(edit face.light, set.glow)
+
+  // Measuring after the centering would change reports, which the owner asked to keep (NOTES.md).
+  seen = viewer.see(picture, face, set.pattern)
+  centering.apply(edit face.light)
+  Showing { face, seen }
 }
 
 // Returns the light of the dots alone, before any glow.

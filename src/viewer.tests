@@ -4,7 +4,7 @@ import ./television { BeamWidth, Television }
 fn flat_area(typed: Color, pattern: Pattern, beam_width: BeamWidth) -> List<List<Color>> {
   art = picture.parse(List.filled(21, "ooooooooooooooooooooo"), Map.of_pairs([('o', typed)]))
   set = Television { name: "A", pattern, beam_width, dot_groups: 13, sharpness: 100, glow: 0 }
-  see(art, tube.show(art, set), pattern)[6..15].map(row => copy row[6..15])
+  tube.show(art, set).seen[6..15].map(row => copy row[6..15])
 }
 
 test "scan lines don't change the color of a flat area" (beam_width: BeamWidth, green: u8) {
@@ -30,7 +30,7 @@ test "scan lines that are thinner than the dots make moiré" {
 test "each pixel is read at its own place" (pattern: Pattern) {
   art = picture.parse(["RG.", "BWY"])
   set = Television { name: "A", pattern, dot_groups: 20, sharpness: 100, glow: 0 }
-  seen = see(art, tube.show(art, set), pattern)
+  seen = tube.show(art, set).seen
   for y, row in art.rows {
     for x, pixel in row { expect lit_guns(seen[y][x]) == lit_guns(pixel.color) }
   }
