@@ -3,7 +3,7 @@ import ./afar
 import ./canvas { Canvas }
 import ./image { Rect, center_of }
 import ./picture
-import ./television { Misalignment, Television }
+import ./samples { AnySet }
 
 test "a mark lands on the lost boundary, and only on the set that lost it" {
   two_sets = plan.parse("""
@@ -36,20 +36,12 @@ test "a mark lands on the lost boundary, and only on the set that lost it" {
   expect white_pixels > 20
 }
 
-type Tenths = Int where -40 <= it <= 40
 type Length = Int where 1 <= it <= 120
-type FewDots = Int where 10 <= it <= 24  // test/largest.sh tries the most.
 
-test "any set shows any shape of picture in real light" (
-  drawn: Television,
-  dot_groups: FewDots,
-  shift: (Tenths, Tenths),
-  shape: (Length, Length),
-) {
-  misalignment = Misalignment { right: F32(shift.0) / 10, down: F32(shift.1) / 10 }
+test "any set shows any shape of picture in real light" (drawn: AnySet, shape: (Length, Length)) {
   letters = "WR.B".repeat(60)
   art = picture.parse(List.filled_by(shape.1, y => letters[y..y + shape.0]))
-  one_set = Plan { picture: art, tiers: [[Television { ..drawn, dot_groups, misalignment }]] }
+  one_set = Plan { picture: art, tiers: [[drawn.set()]] }
   for row in make(one_set, 10, 100, has_marks: true).image.rows {
     expect row.all(light => [light.r, light.g, light.b].all(level => 0 <= level < 1.1))
   }

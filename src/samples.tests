@@ -1,0 +1,34 @@
+// Pictures and sets for tests to draw, which are small enough to be shown quickly.
+import random
+import ./picture { Picture }
+import ./television { Misalignment, Television }
+
+type Tenths = Int where -40 <= it <= 40
+type FewDots = Int where 10 <= it <= 24  // test/largest.sh tries the most.
+
+pub data AnySet { drawn: Television, dot_groups: FewDots, shift: (Tenths, Tenths) }
+
+pub fn AnySet.set(self) -> Television {
+  misalignment = Misalignment { right: F32(@shift.0) / 10, down: F32(@shift.1) / 10 }
+  Television { ..@drawn, dot_groups: @dot_groups, misalignment }
+}
+
+// K and . are two letters for one color.
+const letters = "W.RKBGYCM"
+
+type Length = Int where 1 <= it <= 12
+type LetterCount = Int where 2 <= it <= 9
+
+pub data AnyPicture { width: Length, height: Length, letter_count: LetterCount, seed: u16 }
+
+pub fn AnyPicture.rows(self) -> List<Text> {
+  var rng = random.new(u64(@seed)), rows = List.filled(@height, Text(""))
+  for edit row in rows {
+    for _ in 0..@width { row.push(letters[rng.below(@letter_count)]) }
+  }
+
+  rows
+}
+
+pub fn AnyPicture.picture(self) -> Picture { picture_of(@rows()) }
+pub fn picture_of(rows: [Text]) -> Picture { picture.parse(rows.map(row => row[..])) }
