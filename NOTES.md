@@ -18,6 +18,7 @@
 - Shades typed closer than the chosen contrast are flagged if they end below it, even on a perfect set. The report gives their typed contrast too.
 - A pixel's color on a set is measured after glow, from just far enough away for the dots to merge. So coarse dots cost contrast. A set's size and curve, the image's exposure and `--pixels` don't change what's flagged.
 - Two letters of the same color aren't a detail, and nor are diagonal neighbors.
+- The report lists the commonest pair of letters first. Pairs that tie are in the reading order of their first blurred detail, with the one to a pixel's right before the one below it.
 - Each row of the picture is one scan line. Smear, beam width and misalignment are measured in the picture's pixels.
 - A wide beam, misalignment and glow do carry light into nearby rows. Rule 2 is about the signal.
 - Screens are 4:3. The picture is centered, with square pixels and a margin. Light that's smeared or misaligned past the rim is lost.

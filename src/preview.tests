@@ -3,7 +3,9 @@ import ./afar
 import ./canvas { Canvas }
 import ./image { Rect, center_of }
 import ./picture
-import ./samples { AnySet }
+import ./report_model
+import ./samples { AnyPicture, AnySet, AnyTiers, tiers_of }
+import ./television { Television }
 
 test "a mark lands on the lost boundary, and only on the set that lost it" {
   two_sets = plan.parse("""
@@ -45,6 +47,46 @@ test "any set shows any shape of picture in real light" (drawn: AnySet, shape: (
   for row in make(one_set, 10, 100, has_marks: true).image.rows {
     expect row.all(light => [light.r, light.g, light.b].all(level => 0 <= level < 1.1))
   }
+}
+
+test "the report tells what's seen on each set, in the plan's order" (
+  art: AnyPicture,
+  drawn: AnyTiers,
+  min_contrast: Percent,
+) {
+  set_time_limit(120s)
+  whole = Plan { picture: art.picture(), tiers: tiers_of(drawn) }
+  var expected = report_model.heading(whole.picture, min_contrast)
+  for at, set in whole.tiers.flat_map(tier => tier) {
+    seen = tube.show(whole.picture, set).seen
+    expected.add(report_model.section("{at + 1}. {set.name}", whole.picture, seen, min_contrast))
+  }
+
+  expect make(whole, min_contrast, 20, has_marks: false).report == expected
+}
+
+type Pixels = Int where 100 <= it <= 200
+
+test "size, curve, cabinet, marks and the image's size leave the report alone" (
+  art: AnyPicture,
+  drawn: AnySet,
+  other: Television,
+  pixels: Pixels,
+  min_contrast: Percent,
+) {
+  set_time_limit(120s)
+  set = drawn.set()
+  restyled = Television {
+    ..set,
+    diagonal: other.diagonal,
+    curve: other.curve,
+    cabinet: other.cabinet,
+  }
+
+  before = Plan { picture: art.picture(), tiers: [[set]] }
+  after = Plan { ..before, tiers: [[restyled]] }
+  expect make(after, min_contrast, pixels, has_marks: true).report
+    == make(before, min_contrast, 100, has_marks: false).report
 }
 
 data Shown { drawn: Canvas, screen: Rect, dot_groups: Int, report: Text }

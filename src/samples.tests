@@ -1,7 +1,7 @@
 // Pictures and sets for tests to draw, which are small enough to be shown quickly.
 import random
 import ./picture { Picture }
-import ./television { Misalignment, Television }
+import ./television { Misalignment, Television, Tier }
 
 type Tenths = Int where -40 <= it <= 40
 type FewDots = Int where 10 <= it <= 24  // test/largest.sh tries the most.
@@ -12,6 +12,11 @@ pub fn AnySet.set(self) -> Television {
   misalignment = Misalignment { right: F32(@shift.0) / 10, down: F32(@shift.1) / 10 }
   Television { ..@drawn, dot_groups: @dot_groups, misalignment }
 }
+
+type AnyTier = List<AnySet> where 1 <= it.size <= 3
+pub type AnyTiers = List<AnyTier> where 1 <= it.size <= 3
+
+pub fn tiers_of(drawn: AnyTiers) -> List<Tier> { drawn.map(tier => Tier(tier.map(AnySet.set))) }
 
 // K and . are two letters for one color.
 const letters = "W.RKBGYCM"

@@ -1,0 +1,94 @@
+// The report, worked out slowly from README.md and NOTES.md. It shares no code with details.stet or
+// report.stet, and has to stay that way.
+import colors { Color }
+import ./picture { Picture }
+
+// The largest whole percent that's at most √(0.3 Δr² + 0.6 Δg² + 0.1 Δb²), out of 255.
+pub fn contrast(a: Color, b: Color) -> Int {
+  tenths = [(3, a.red(), b.red()), (6, a.green(), b.green()), (1, a.blue(), b.blue())].sum(
+    ((weight, x, y)) => weight * (Int(x) - Int(y)).pow(2)
+  )
+  var percent = 100
+  while (percent * 255).pow(2) * 10 > tenths * 100 * 100 { percent -= 1 }
+  percent
+}
+
+// `first` and `second` are places in reading order.
+data Detail { first: Int, second: Int, letters: List<Char>, typed: Int, shown: Int }
+
+fn all_details(art: Picture, seen: [List<Color>]) -> List<Detail> {
+  (pixels, shown) = (art.rows.flat_map(row => row), seen.flat_map(row => row))
+  width = art.rows[0].size
+  var found = List<Detail>()
+  for first, a in pixels {
+    for second, b in pixels {
+      steps = (first % width - second % width).abs() + (first / width - second / width).abs()
+      if first < second and steps == 1 and a.color != b.color {
+        found.push(Detail {
+          first,
+          second,
+          letters: [a.letter, b.letter].sorted(),
+          typed: contrast(a.color, b.color),
+          shown: contrast(shown[first], shown[second]),
+        })
+      }
+    }
+  }
+
+  found
+}
+
+fn counted(count: Int, noun: Str) -> Text {
+  if count == 1 { "1 {noun}" } else { "{count} {noun}s" }
+}
+
+pub fn heading(art: Picture, min_contrast: Int) -> Text {
+  count = all_details(art, art.rows.map(row => row.map(pixel => pixel.color))).size
+  "The picture is {art.rows[0].size} by {art.rows.size}, "
+    + "with {counted(count, "detail")} (neighbors that differ).\n"
+    + "A detail is blurred if its contrast on a set is below {min_contrast}.\n"
+}
+
+pub fn section(title: Str, art: Picture, seen: [List<Color>], min_contrast: Int) -> Text {
+  lost = all_details(art, seen).filter(detail => detail.shown < min_contrast)
+  verdict = if lost == [] { "keeps every detail" } else { "blurs {counted(lost.size, "detail")}" }
+  "\n{title}: {verdict}\n{pair_lines(lost)}{row_lines(art, lost)}"
+}
+
+fn pair_lines(lost: [Detail]) -> Text {
+  var text = ""
+  for places in reverse 1..lost.size + 1 {
+    for at, detail in lost {
+      if lost[..at].any(earlier => earlier.letters == detail.letters) { continue }
+      shown = lost.filter(other => other.letters == detail.letters).map(other => other.shown)
+      if shown.size != places { continue }
+      text.add("  {detail.letters[0]} and {detail.letters[1]} in {counted(places, "place")}: ")
+      text.add("contrast {detail.typed} as typed, {shown.sorted()[0]} at worst\n")
+    }
+  }
+
+  text
+}
+
+fn row_lines(art: Picture, lost: [Detail]) -> Text {
+  require art.rows.size < 100
+
+  var text = ""
+  for y, row in art.rows {
+    letters = List.filled_by(row.size, x => {
+      at = y * row.size + x
+      if lost.any(detail => detail.first == at or detail.second == at) {
+        "{row[x].letter}"
+      } else {
+        " "
+      }
+    })
+
+    padding = if art.rows.size >= 10 and y + 1 < 10 { " " } else { "" }
+    if letters.any(letter => letter != " ") {
+      text.add("  row {padding}{y + 1} |{letters.join("")}|\n")
+    }
+  }
+
+  text
+}
