@@ -18,11 +18,21 @@ pub fn Edge.neighbor(self) -> Cell {
 // weighted roughly as the eye weighs them.
 pub fn contrast(a: Color, b: Color) -> Int {
   claim if a == b { result == 0 }
+  claim 0 <= result <= 100 and are_apart_by(a, b, result) and not are_apart_by(a, b, result + 1)
 
   red = Int(a.red()) - Int(b.red())
   green = Int(a.green()) - Int(b.green())
   blue = Int(a.blue()) - Int(b.blue())
   ((3000 * red * red + 6000 * green * green + 1000 * blue * blue) / (255 * 255)).isqrt()
+}
+
+// √(0.3 Δr² + 0.6 Δg² + 0.1 Δb²) is at least this percentage of 255.
+spec fn are_apart_by(a: Color, b: Color, percent: Int) -> Bool {
+  red = Int(a.red()) - Int(b.red())
+  green = Int(a.green()) - Int(b.green())
+  blue = Int(a.blue()) - Int(b.blue())
+  tenths = 3 * red * red + 6 * green * green + blue * blue
+  tenths * 100 * 100 >= 10 * 255 * 255 * percent * percent
 }
 
 // `seen` has a color for each pixel, row by row.
@@ -45,6 +55,7 @@ pub spec fn is_detail(picture: Picture, edge: Edge) -> Bool {
 // Lists the picture's details in reading order.
 pub fn find(picture: Picture) -> List<Edge> {
   claim every edge: Edge { result.has(edge) == is_detail(picture, edge) }
+  claim has_no_repeats(result)
 
   var edges = List<Edge>()
   for row in 0..picture.height() {
@@ -52,6 +63,8 @@ pub fn find(picture: Picture) -> List<Edge> {
       invariant every edge: Edge {
         edges.has(edge) == (is_detail(picture, edge) and comes_before(edge.cell, column, row))
       }
+
+      invariant has_no_repeats(edges)
 
       cell = Cell { column, row }
       right = Edge { cell, side: :right }
@@ -62,6 +75,10 @@ pub fn find(picture: Picture) -> List<Edge> {
   }
 
   edges
+}
+
+spec fn has_no_repeats(edges: [Edge]) -> Bool {
+  every edge: Edge { edges.count(other => other == edge) <= 1 }
 }
 
 spec fn comes_before(cell: Cell, column: Int, row: Int) -> Bool {
@@ -84,6 +101,9 @@ pub fn flag(picture: Picture, seen: [List<Color>], min_contrast: Percent) -> Lis
       result.has(edge)
     }
   }
+
+  // The report counts these, so none may be listed twice.
+  claim has_no_repeats(result)
 
   find(picture).filter(edge => edge.contrast_in(seen) < min_contrast)
 }
