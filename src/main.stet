@@ -23,6 +23,15 @@ Options is cli.Cli {
 
 type OutputIsPlan {}
 
+// A file is written only after a plan was read without a mistake, and never over that plan.
+claim never uses files except [files.read, io.save_or_print]
+
+claim before io.save_or_print(out, _) {
+  last io.read_text(plan_path, _) returned text
+    and plan.parse(text) returned _
+    and if out is some(path) { last io.is_same_file(plan_path, path) returned false }
+}
+
 fn run(options: Options) {
   (plan_path, out) = (options.plan.path(), options.out.path())
   if out is some(path) and io.is_same_file(plan_path, path) { fail OutputIsPlan {} }
