@@ -33,6 +33,19 @@ claim before io.save_or_print(out, _) {
 }
 
 fn run(options: Options) {
+  // What's printed is the report for this plan, at the chosen contrast.
+  claim before preview.make(shown, contrast, _, _) {
+    last plan.parse(_) returned parsed and identical(shown, parsed) and contrast == options.contrast
+  }
+
+  claim before io.write_stdout(printed) {
+    last preview.make returned made and printed == made.report().bytes
+  }
+
+  claim before io.print_error(printed) {
+    last preview.make returned made and printed == made.report().trim_end()
+  }
+
   (plan_path, out) = (options.plan.path(), options.out.path())
   if out is some(path) and io.is_same_file(plan_path, path) { fail OutputIsPlan {} }
 
@@ -42,9 +55,9 @@ fn run(options: Options) {
 
   // The report mustn't end up inside the image.
   if options.out.text() is "-" | "/dev/stdout" | "/dev/fd/1" {
-    io.print_error(made.report.trim_end())
+    io.print_error(made.report().trim_end())
   } else {
-    io.write_stdout(made.report)
+    io.write_stdout(made.report())
   }
 }
 

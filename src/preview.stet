@@ -7,25 +7,42 @@ import ./marks
 import ./plan { Plan }
 import ./report
 import ./room
-import ./television { Percent }
+import ./television { Percent, Television }
+import ./picture { Picture }
 import ./tower
 import ./tube { Showing }
 
-pub data Preview { image: Image, report: Text }
+// The report has a section for each set.
+pub data Preview { image: Image, heading: Text, sections: List<Text> }
+
+pub fn Preview.report(self) -> Text { @heading + @sections.join("") }
 
 pub fn make(plan: Plan, min_contrast: Percent, longer_side: Int, has_marks: Bool) -> Preview {
+  // Neither the image's size, nor the marks, nor any other set has a part in a set's section.
+  spec sets = plan.tiers.flat_map(tier => tier)
+  claim result.heading == report.heading(plan.picture, min_contrast)
+  claim result.sections.size == sets.size
+  claim every at, set in sets {
+    result.sections[at] == section_for(plan.picture, set, at + 1, min_contrast)
+  }
+
   stacked = tower.stack(plan.tiers)
   var canvas = room.draw(stacked, longer_side)
   cabinet.draw_aerial(edit canvas, stacked.sets[0])
-  var text = report.heading(plan.picture, min_contrast)
+  var sections = List<Text>()
 
   // A face is large, so only one is held at a time.
   for index, placed in stacked.sets {
+    invariant sections.size == index
+    invariant every at in 0..index {
+      sections[at] == section_for(plan.picture, stacked.sets[at].set, at + 1, min_contrast)
+    }
+
     set = placed.set
     Showing { face, seen } = tube.show(plan.picture, set)
     flagged = details.flag(plan.picture, seen, min_contrast)
     title = "{index + 1}. {set.name}"
-    text.add(report.section(title, plan.picture, seen, flagged))
+    sections.push(report.section(title, plan.picture, seen, flagged))
 
     glass = cabinet.glass_of(placed)
     cabinet.draw(edit canvas, placed, face.light.mean())
@@ -34,5 +51,11 @@ pub fn make(plan: Plan, min_contrast: Percent, longer_side: Int, has_marks: Bool
     if has_marks { marks.draw(edit canvas, glass, face, flagged) }
   }
 
-  Preview { image: canvas.image, report: text }
+  Preview { image: canvas.image, heading: report.heading(plan.picture, min_contrast), sections }
+}
+
+// What the report has to say of one set. This is for the claim on `make`, which mustn't call it.
+fn section_for(picture: Picture, set: Television, number: Int, min_contrast: Percent) -> Text {
+  seen = tube.show(picture, set).seen
+  report.section("{number}. {set.name}", picture, seen, details.flag(picture, seen, min_contrast))
 }

@@ -62,7 +62,7 @@ test "the report tells what's seen on each set, in the plan's order" (
     expected.add(report_model.section("{at + 1}. {set.name}", whole.picture, seen, min_contrast))
   }
 
-  expect make(whole, min_contrast, 20, has_marks: false).report == expected
+  expect make(whole, min_contrast, 20, has_marks: false).report() == expected
 }
 
 type Pixels = Int where 100 <= it <= 200
@@ -85,8 +85,8 @@ test "size, curve, cabinet, marks and the image's size leave the report alone" (
 
   before = Plan { picture: art.picture(), tiers: [[set]] }
   after = Plan { ..before, tiers: [[restyled]] }
-  expect make(after, min_contrast, pixels, has_marks: true).report
-    == make(before, min_contrast, 100, has_marks: false).report
+  expect make(after, min_contrast, pixels, has_marks: true).report()
+    == make(before, min_contrast, 100, has_marks: false).report()
 }
 
 data Shown { drawn: Canvas, screen: Rect, dot_groups: Int, report: Text }
@@ -100,7 +100,7 @@ fn show_one(typed: Str, pixels: Int) -> Shown {
     drawn: Canvas { ..room.draw(stacked, pixels), image: made.image },
     screen: cabinet.glass_of(stacked.sets[0]).area,
     dot_groups: stacked.sets[0].set.dot_groups,
-    report: made.report,
+    report: made.report(),
   }
 }
 

@@ -40,6 +40,19 @@ pub fn show(picture: Picture, set: Television) -> Showing {
   Showing { face, seen }
 }
 
+// The box and the glass around a tube don't change what's seen on it.
+pub proof fn looks_are_not_measured(picture: Picture, a: Television, b: Television) {
+  require identical(b, Television {
+    ..a,
+    name: b.name,
+    diagonal: b.diagonal,
+    curve: b.curve,
+    cabinet: b.cabinet,
+  })
+
+  claim show(picture, a).seen == show(picture, b).seen
+}
+
 // Returns the light of the dots alone, before any glow.
 fn scan(picture: Picture, set: Television) -> Face {
   claim every y, row in result.light.rows {
