@@ -1,11 +1,12 @@
 import shading { vec2 }
 import ./afar
 import ./canvas { Canvas }
+import ./glass { Glass }
 import ./image { Rect, center_of }
 import ./picture
 import ./report_model
-import ./samples { AnyPicture, AnySet, AnyTiers, tiers_of }
-import ./television { Television }
+import ./samples { AnyPicture, AnySet, AnyTiers, is_same_light, tiers_of }
+import ./television { Television, Tier }
 
 test "a mark lands on the lost boundary, and only on the set that lost it" {
   two_sets = plan.parse("""
@@ -87,6 +88,80 @@ test "size, curve, cabinet, marks and the image's size leave the report alone" (
   after = Plan { ..before, tiers: [[restyled]] }
   expect make(after, min_contrast, pixels, has_marks: true).report()
     == make(before, min_contrast, 100, has_marks: false).report()
+}
+
+test "each set's screen shows its own face and marks, whole and uncovered" (
+  art: AnyPicture,
+  drawn: AnyTiers,
+  pixels: Pixels,
+  min_contrast: Percent,
+  has_marks: Bool,
+) {
+  set_time_limit(120s)
+  whole = Plan { picture: art.picture(), tiers: tiers_of(drawn) }
+  stacked = tower.stack(whole.tiers)
+  empty_room = room.draw(stacked, pixels)
+  made = make(whole, min_contrast, pixels, has_marks).image
+  for at, set in whole.tiers.flat_map(tier => tier) {
+    screen = Glass { area: cabinet.glass_of(stacked.sets[at]).area, curve: set.curve }
+    expect screen.area.size == vec2(16, 12) * F32(set.diagonal)
+    for corner in [screen.area.top_left(), screen.area.bottom_right()] {
+      pixel = (corner - empty_room.top_left) / empty_room.pixel_size
+      expect 0 < pixel.x < made.size().x and 0 < pixel.y < made.size().y
+    }
+
+    Showing { face, seen } = tube.show(whole.picture, set)
+    var alone = copy empty_room
+    screen.draw(edit alone, face)
+    if has_marks {
+      marks.draw(edit alone, screen, face, details.flag(whole.picture, seen, min_contrast))
+    }
+
+    for y, row in alone.image.rows {
+      for x, light in row {
+        depth = screen.depth(alone.top_left + center_of(x, y) * alone.pixel_size)
+        if depth > alone.pixel_size { expect is_same_light(made.rows[y][x], light) }
+      }
+    }
+  }
+}
+
+test "all four corners of the picture are on every screen of a tower" {
+  typed = """
+    picture
+    R......G
+    ........
+    ........
+    ........
+    ........
+    B......Y
+
+    set Top
+    curve 100
+    set Short
+    size 14
+    curve 0
+    cabinet black
+    beside Tall
+    size 26
+    cabinet red
+    """
+  var whole = plan.parse(typed)
+  whole.tiers = whole.tiers.map(tier => {
+    Tier(tier.map(set => Television { ..set, sharpness: 100, glow: 0, dot_groups: 60 }))
+  })
+
+  stacked = tower.stack(whole.tiers)
+  made = Canvas { ..room.draw(stacked, 400), image: make(whole, 10, 400, has_marks: true).image }
+  for placed in stacked.sets {
+    corners = [vec2(-1, -1), vec2(1, -1), vec2(-1, 1), vec2(1, 1)].map(corner => {
+      color = afar.color_at(made, cabinet.glass_of(placed).area, 60, corner * 0.77)
+      (color.red() > 127, color.green() > 127, color.blue() > 127)
+    })
+
+    expect corners
+      == [(true, false, false), (false, true, false), (false, false, true), (true, true, false)]
+  }
 }
 
 data Shown { drawn: Canvas, screen: Rect, dot_groups: Int, report: Text }

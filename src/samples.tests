@@ -1,5 +1,6 @@
 // Pictures and sets for tests to draw, which are small enough to be shown quickly.
 import random
+import shading { Rgb }
 import ./picture { Picture }
 import ./television { Misalignment, Television, Tier }
 
@@ -37,3 +38,8 @@ pub fn AnyPicture.rows(self) -> List<Text> {
 
 pub fn AnyPicture.picture(self) -> Picture { picture_of(@rows()) }
 pub fn picture_of(rows: [Text]) -> Picture { picture.parse(rows.map(row => row[..])) }
+
+// Allows for the rounding of sums that are added up in another order.
+pub fn is_same_light(a: Rgb, b: Rgb) -> Bool {
+  a.r.is_near(b.r, 0.0001) and a.g.is_near(b.g, 0.0001) and a.b.is_near(b.b, 0.0001)
+}

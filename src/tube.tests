@@ -1,6 +1,6 @@
 import shading { vec2 }
 import ./image { Rect }
-import ./samples { AnyPicture, AnySet, picture_of }
+import ./samples { AnyPicture, AnySet, is_same_light, picture_of }
 import ./television { BeamWidth, Pattern }
 
 test "a picture is centered with square pixels, whatever its shape" {
@@ -38,9 +38,7 @@ test "a row lights the face in the same way, whatever is in the other rows" (
     }
   }
 
-  expect left_over.all(
-    row => row.all(light => light.r.abs() + light.g.abs() + light.b.abs() < 0.001)
-  )
+  expect left_over.all(row => row.all(light => is_same_light(light, shading.black)))
 }
 
 type Row = Int where 0 <= it < 9
