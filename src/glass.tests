@@ -130,8 +130,8 @@ test "gray stays gray with four pixels to a group, and no glow" {
 }
 
 // The middle of a screen, which is clear of the picture's edges and the gleam.
-fn middle(face: Face, pixels: Int) -> Image {
-  whole = drawn(face, 0, pixels).image
+fn middle(face: Face, pixels: Int, curve: Percent = 0) -> Image {
+  whole = drawn(face, curve, pixels).image
   (left, top) = (whole.width() / 4, whole.height() * 3 / 8)
   Image.filled_by(whole.width() / 2, whole.height() / 2, (x, y) => whole.rows[top + y][left + x])
 }
@@ -162,6 +162,29 @@ test "dots are plain where a group of them has six pixels or more" {
   shown = middle(plain_face(255, 12, Television { ..crisp, pattern }), pixels)
   strength = standard_deviation(shown.rows.flat_map(row => row.map(light => light.r - light.g)))
   expect strength > 0.9 * wanted
+}
+
+type SixToAGroup = Int where 120 <= it <= 260  // For the 20 groups of `crisp`.
+
+test "no curve or glow merges the dots where they have room" (
+  pattern: Pattern,
+  curve: Percent,
+  glow: Percent,
+  pixels: SixToAGroup,
+) {
+  set_time_limit(120s)
+  shown = middle(plain_face(255, 12, Television { ..crisp, pattern, glow }), pixels, curve)
+
+  // In any square that's a little over a group wide, each color stands out somewhere.
+  side = pixels / 15
+  for top in 0..shown.height() - side by side {
+    for left in 0..shown.width() - side by side {
+      square = shown.rows[top..top + side].flat_map(row => copy row[left..left + side])
+      expect square.any(light => light.r > max(light.g, light.b) + 0.1)
+      expect square.any(light => light.g > max(light.r, light.b) + 0.1)
+      expect square.any(light => light.b > max(light.r, light.g) + 0.1)
+    }
+  }
 }
 
 test "a screen keeps its brightness, whether its dots merge or not" {

@@ -18,6 +18,12 @@ test "yellow lights the red and green dots in full, and no others" (pattern: Pat
   expect face.light.rows.all(row => row.all(light => light.b == 0 and light.r * light.g == 0))
 }
 
+test "with no glow, the face that's drawn is just the dots" (art: AnyPicture, drawn: AnySet) {
+  set_time_limit(120s)
+  set = Television { ..drawn.set(), glow: 0 }
+  expect show(art.picture(), set).face == scan(art.picture(), set)
+}
+
 // A picture that's black, but for one row.
 fn lone_row(letters: Str, row: Int, height: Int) -> Picture {
   var rows = List.filled(height, ".".repeat(letters.size))
