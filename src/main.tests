@@ -74,6 +74,14 @@ test "the plan is never overwritten, and a bad plan leaves the old image" with s
   })
 }
 
+test "a crash or a failing disk leaves the old image or the whole new one" with scenarios {
+  set_time_limit(120s)
+  files: List<(Str, [u8])> = [("plan", "picture\nW\n\nset A\ndots slots 10"), ("out", "old")]
+  scenarios.run(main, autostart: false, files: files, () => {
+    scenarios.check_all_or_nothing("plan out -p 100")
+  })
+}
+
 test "an image that can't be saved exits with 2" with scenarios {
   with_tool(() => { expect run_command("plan missing/out -p 100").exit_code == 2 })
 }

@@ -1,4 +1,5 @@
 import ./picture { Cell }
+import ./samples { AnyPicture, AnyTiers, tiers_of }
 
 const full_plan = """
   # Colors may come before the picture, or after it.
@@ -108,4 +109,59 @@ test "a damaged plan is read or refused, and never panics" (position: u16, new_b
   index = Int(position) % bytes.size
   if new_byte is some(byte) { bytes[index] = byte } else { bytes.truncate(index) }
   _ = mistake_in(bytes.utf8_lossy())
+}
+
+fn named_tiers(drawn: AnyTiers) -> List<Tier> {
+  var tiers = tiers_of(drawn)
+  for level, edit tier in tiers {
+    for at, edit set in tier { set.name = "Set {level} {at}" }
+  }
+
+  tiers
+}
+
+fn lines_for(tiers: [Tier]) -> List<Text> {
+  var lines = List<Text>()
+  for tier in tiers {
+    for at, set in tier {
+      lines.append([
+        "{if at == 0 { "set" } else { "beside" }} {set.name}",
+        "sharpness {set.sharpness}",
+        "beam {set.beam_width}",
+        "dots {set.pattern.name} {set.dot_groups}",
+        "misalignment {set.misalignment.right} {set.misalignment.down}",
+        "curve {set.curve}",
+        "glow {set.glow}",
+        "size {set.diagonal}",
+        "cabinet {set.cabinet.name}",
+      ])
+    }
+  }
+
+  lines
+}
+
+fn typed(art: AnyPicture, lines: [Text]) -> Text {
+  "picture\n{art.rows().join("\n")}\n\n{lines.join("\n")}"
+}
+
+test "every set that's described is read, in its own place" (art: AnyPicture, drawn: AnyTiers) {
+  tiers = named_tiers(drawn)
+  expect parse(typed(art, lines_for(tiers))) == Plan { picture: art.picture(), tiers }
+}
+
+test "a mistake in any set is pointed out at its line" (
+  art: AnyPicture,
+  drawn: AnyTiers,
+  position: u8,
+) {
+  var lines = lines_for(named_tiers(drawn))
+  at = Int(position) % lines.size
+  (word, _) = lines[at].cut(' ')
+  var slips: List<Text> = ["x{lines[at]}", word]
+  if word is not "set" | "beside" { slips.append(["{lines[at]}x", "{lines[at]} 1"]) }
+  for slip in slips {
+    lines[at] = slip
+    expect mistake_in(typed(art, lines)).starts_with("{art.height + 3 + at}: ")
+  }
 }

@@ -12,3 +12,15 @@ for name in - /dev/stdout; do
   "$PROGRAM" --contrast 15 plan "$name" 2> errors | cmp - saved.ppm
   cmp report errors
 done
+
+# The plan isn't overwritten by another of its names.
+cp plan original
+ln -s plan soft
+ln plan hard
+for name in soft hard; do
+  code=0
+  "$PROGRAM" plan "$name" 2> errors || code=$?
+  [ $code = 2 ]
+  grep -qx 'tvglow: the image would overwrite the plan' errors
+  cmp plan original
+done
