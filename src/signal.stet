@@ -39,6 +39,11 @@ const color_spread = Spread { left: 90, right: 200 }
 const level_scale = 256
 
 fn transmit_row(row: [Pixel], sharpness: Percent) -> Line {
+  // Smear never gives gray a color.
+  claim if every pixel in row { is_gray(pixel.color) } {
+    every color in result { is_gray(color) }
+  }
+
   samples = sample(row)
   brightness = smear(samples.map(luma), brightness_spread, sharpness)
   red = receive_channel(samples, color => color.red(), brightness, sharpness)
@@ -47,7 +52,15 @@ fn transmit_row(row: [Pixel], sharpness: Percent) -> Line {
   List.filled_by(samples.size, at => colors.rgb(red[at], green[at], blue[at]))
 }
 
+spec fn is_gray(color: Color) -> Bool {
+  color.red() == color.green() and color.green() == color.blue()
+}
+
 fn sample(row: [Pixel]) -> Line {
+  claim if every pixel in row { is_gray(pixel.color) } {
+    every color in result { is_gray(color) }
+  }
+
   blank = List.filled(blanking * samples_per_pixel, colors.rgb(0, 0, 0))
   blank + row.flat_map(pixel => List.filled(samples_per_pixel, pixel.color)) + blank
 }
@@ -74,6 +87,9 @@ fn receive_channel(
 }
 
 fn smear(take levels: List<Int>, spread: Spread, sharpness: Percent) -> List<Int> {
+  claim result.size == (old levels).size
+  claim if is_silent(old levels) { is_silent(result) }
+
   softness = 100 - sharpness
   lag(edit levels, spread.right * samples_per_pixel * softness / 100)
   levels.reverse()
@@ -82,10 +98,18 @@ fn smear(take levels: List<Int>, spread: Spread, sharpness: Percent) -> List<Int
   levels
 }
 
+spec fn is_silent(levels: [Int]) -> Bool {
+  every level in levels { level == 0 }
+}
+
 // A one-pole low-pass filter, whose time constant is in hundredths of a sample.
 fn lag(edit levels: [Int], time_constant: Int) {
+  claim if is_silent(old levels) { is_silent(levels) }
+
   var held = 0
   for edit level in levels {
+    invariant if is_silent(old levels) { held == 0 and is_silent(levels) }
+
     held = (held * time_constant + level * 100) / (time_constant + 100)
     level = held
   }
