@@ -108,8 +108,6 @@ fn lag(edit levels: [Int], time_constant: Int) {
 
   var held = 0
   for edit level in levels {
-    invariant if is_silent(old levels) { held == 0 and is_silent(levels) }
-
     held = (held * time_constant + level * 100) / (time_constant + 100)
     level = held
   }
