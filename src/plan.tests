@@ -104,6 +104,11 @@ expect mistake_in("set A\npicture\nWW\nWx").starts_with("4: x has no color")
 expect mistake_in("picture\nW\nset A")
   == "3: a row can't hold a space (a blank line ends the picture)"
 
+test "a slanted line that's typed with spaces isn't read as an upright one" {
+  expect mistake_in("picture\n  WW\n   WW\n    WW\n\nset A")
+    == "3: this row isn't indented like the first (a space isn't a pixel)"
+}
+
 test "a damaged plan is read or refused, and never panics" (position: u16, new_byte: u8?) {
   var bytes = copy full_plan.bytes
   index = Int(position) % bytes.size
