@@ -170,3 +170,29 @@ test "a mistake in any set is pointed out at its line" (
     expect mistake_in(typed(art, lines)).starts_with("{art.height + 3 + at}: ")
   }
 }
+
+const indents: List<Text> = ["", " ", "  ", "\t", " \t", "\t "]
+
+test "a picture is read only if its rows line up as they were typed" (
+  art: AnyPicture,
+  usual: u8,
+  moved: List<(u8, u8)>,
+  has_trailing_space: Bool,
+) {
+  var starts = List.filled(art.height, indents[Int(usual) % indents.size])
+  for (row, indent) in moved {
+    starts[Int(row) % art.height] = indents[Int(indent) % indents.size]
+  }
+
+  var text = "picture\n"
+  for row, letters in art.rows() {
+    text.add("{starts[row]}{letters}{if has_trailing_space { " ".repeat(row % 3) } else { "" }}\n")
+  }
+
+  text.add("\nset A")
+  if starts.find_where(start => start != starts[0]) is some(row) {
+    expect mistake_in(text).starts_with("{row + 2}: ")
+  } else {
+    expect parse(text).picture == art.picture()
+  }
+}
