@@ -31,17 +31,23 @@ pub const standard_palette: Palette = Map.of_pairs([
 // `row` counts from 0.
 pub data BadRow { row: Int, message: Text }
 
+// The rows may be indented, if they all are alike.
 pub fn parse(lines: [Str], palette: Palette = standard_palette) -> Picture {
-  require lines.size > 0 and not lines[0].is_empty()
+  require lines.size > 0 and not lines[0].is_blank()
 
   var rows = List<List<Pixel>>()
   for row, line in lines {
-    if line.char_list().any(letter => letter.is_space()) {
+    letters = line.trim_start()
+    if letters.char_list().any(letter => letter.is_space()) {
       fail BadRow { row, message: "a row can't hold a space (a blank line ends the picture)" }
     }
 
+    if indentation(line) != indentation(lines[0]) {
+      fail BadRow { row, message: "this row isn't indented like the first (a space isn't a pixel)" }
+    }
+
     var pixels = List<Pixel>()
-    for letter in line.chars {
+    for letter in letters.chars {
       color = palette.get(letter) else fail BadRow {
         row,
         message: "{letter} has no color: add a line like `color {letter} tan`",
@@ -62,3 +68,5 @@ pub fn parse(lines: [Str], palette: Palette = standard_palette) -> Picture {
 
   Picture { rows }
 }
+
+fn indentation(line: Str) -> Str { line[..line.size - line.trim_start().size] }

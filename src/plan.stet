@@ -25,7 +25,7 @@ type Draft {
 pub fn parse(text: Str) -> Plan {
   var draft = Draft {}
   for index, line in text.lines() {
-    draft.read_line(line.trim(), index + 1) catch e {
+    draft.read_line(line, index + 1) catch e {
       fail Mistake { line: index + 1, message: e.message }
     }
   }
@@ -33,7 +33,8 @@ pub fn parse(text: Str) -> Plan {
   draft.finish()
 }
 
-fn Draft.read_line(edit self, line: Str, line_number: Int) {
+fn Draft.read_line(edit self, typed: Str, line_number: Int) {
+  line = typed.trim()
   if line.is_empty() {
     @is_in_picture = false
     return
@@ -48,7 +49,7 @@ fn Draft.read_line(edit self, line: Str, line_number: Int) {
   }
 
   if @is_in_picture {
-    @rows.push(line)
+    @rows.push(typed.trim_end())
     return
   }
 
