@@ -7,9 +7,16 @@ printf 'picture\nW.W\n\nset Crisp\nsharpness 100\nset Soft\nsharpness 0\n' > pla
 grep -qx '1. Crisp: keeps every detail' report
 grep -qx '2. Soft: blurs 2 details' report
 
-# A pipe gets the same image, and the report moves to standard error.
-for name in - /dev/stdout; do
-  "$PROGRAM" --contrast 15 plan "$name" 2> errors | cmp - saved.ppm
+# Standard output gets the same image by any of its names, and the report moves to standard error.
+ln -s /dev/stdout link
+for name in - /dev/stdout /dev/fd/1 /dev/fd/3 /dev/./stdout link; do
+  "$PROGRAM" --contrast 15 plan "$name" 2> errors 3>&1 | cmp - saved.ppm
+  cmp report errors
+done
+
+for name in - /dev/stdout link redirected.ppm; do
+  "$PROGRAM" --contrast 15 plan "$name" 2> errors > redirected.ppm
+  cmp redirected.ppm saved.ppm
   cmp report errors
 done
 
