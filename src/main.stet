@@ -46,6 +46,9 @@ fn run(options: Options) {
     last preview.make returned made and printed == made.report().trim_end()
   }
 
+  // A save replaces the file, so this has to be asked first.
+  is_image_on_stdout = is_stdout(options.out)
+
   (plan_path, out) = (options.plan.path(), options.out.path())
   if out is some(path) and io.is_same_file(plan_path, path) { fail OutputIsPlan {} }
 
@@ -54,11 +57,18 @@ fn run(options: Options) {
   io.save_or_print(out, add => add(made.image.ppm()))
 
   // The report mustn't end up inside the image.
-  if options.out.text() is "-" | "/dev/stdout" | "/dev/fd/1" {
+  if is_image_on_stdout {
     io.print_error(made.report().trim_end())
   } else {
     io.write_stdout(made.report())
   }
+}
+
+fn is_stdout(out: cli.FileOrDash) -> Bool {
+  path = out.path() else return true
+
+  // `save_or_print` prints for these two names, even on a system that has no such files.
+  out.text() is "/dev/stdout" | "/dev/fd/1" or io.is_same_file(path, "/dev/stdout")
 }
 
 fn describe(mistake: Mistake) -> Text {
