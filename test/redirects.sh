@@ -10,3 +10,24 @@ code=0
 cmp plan original
 [ $code = 2 ]
 grep -qx 'tvglow: standard output is redirected to the plan' errors
+
+# That holds for the image, the report and the message about a mistake, by any name of the plan.
+# `>` isn't here, since the shell empties the file before the program starts.
+{ cat original; echo 'beam wide'; } > mistaken
+ln -s plan soft
+ln plan hard
+for text in original mistaken; do
+  for out in out.ppm - /dev/stdout /dev/stderr; do
+    for name in plan soft hard; do
+      for redirect in ">> $name" "1<> $name" "2>> $name" "2<> $name" ">> $name 2>&1"; do
+        cat $text > plan
+        code=0
+        eval "\"\$PROGRAM\" --pixels 100 plan $out $redirect" > output 2> errors || code=$?
+        if ! cmp -s plan $text || [ $code != 2 ] || [ -e out.ppm ] || [ -s output ]; then
+          echo "$text plan, tvglow plan $out $redirect: exit code $code"
+          exit 1
+        fi
+      done
+    done
+  done
+done
