@@ -27,4 +27,5 @@
 - Each tier stands on a board, and a short set below the top tier stands on a crate. Nothing checks that the tower would balance.
 - Labels are in capitals, with ? for a character that the font lacks. The report has the name as typed.
 - Giving a set the same setting twice, or a letter two colors, is a mistake. A `color` line may replace a standard letter's color.
+- If standard error is redirected to the plan, the run stops with no message, since that would land in the plan. Only a complaint about the command line itself still does.
 - An existing output file is replaced, but only once the new image is complete.

@@ -21,7 +21,8 @@ Options is cli.Cli {
   plan as "PLAN", out as "OUT", contrast as "-c --contrast", pixels as "-p --pixels"
 }
 
-type OutputIsPlan {}
+// What would have been written into the plan.
+type PlanClash = image | standard_output | standard_error
 
 // A file is written only after a plan was read without a mistake, and never over that plan.
 claim never uses files except [files.read, io.save_or_print]
@@ -46,11 +47,14 @@ fn run(options: Options) {
     last preview.make returned made and printed == made.report().trim_end()
   }
 
+  // Standard error comes first, since any other failure is reported there.
+  (plan_path, out) = (options.plan.path(), options.out.path())
+  if is_redirected("/dev/stderr", plan_path) { fail PlanClash.standard_error }
+  if is_redirected("/dev/stdout", plan_path) { fail PlanClash.standard_output }
+
   // A save replaces the file, so this has to be asked first.
   is_image_on_stdout = is_stdout(options.out)
-
-  (plan_path, out) = (options.plan.path(), options.out.path())
-  if out is some(path) and io.is_same_file(plan_path, path) { fail OutputIsPlan {} }
+  if out is some(path) and io.is_same_file(plan_path, path) { fail PlanClash.image }
 
   parsed = plan.parse(io.read_text(plan_path))
   made = preview.make(parsed, options.contrast, options.pixels, has_marks: not options.no_marks)
@@ -62,6 +66,11 @@ fn run(options: Options) {
   } else {
     io.write_stdout(made.report())
   }
+}
+
+// A terminal or a socket doesn't count, since it can carry the plan in and the report out.
+fn is_redirected(stream: Path, file: Path) -> Bool {
+  io.stat(file)?.kind == :file and io.is_same_file(stream, file)
 }
 
 fn is_stdout(out: cli.FileOrDash) -> Bool {
@@ -80,7 +89,11 @@ fn main() -> u8 {
   run(options) catch failure {
     return match failure {
       Mistake(mistake) => io.report(1, "tvglow: {system.unquoted_line(describe(mistake))}")
-      OutputIsPlan(_) => io.report(2, "tvglow: the image would overwrite the plan")
+      PlanClash(:image) => io.report(2, "tvglow: the image would overwrite the plan")
+      PlanClash(:standard_output) => {
+        io.report(2, "tvglow: standard output is redirected to the plan")
+      }
+      PlanClash(:standard_error) => 2  // A message would land in the plan.
       io.Error(e) => io.report(2, "tvglow: {e}")
     }
   }

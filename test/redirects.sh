@@ -31,3 +31,10 @@ for text in original mistaken; do
     done
   done
 done
+
+# A device isn't a file that could be spoiled, so it may be both the plan and a stream, as a
+# terminal is when the plan is typed at it.
+code=0
+"$PROGRAM" /dev/null out.ppm > /dev/null 2> errors || code=$?
+[ $code = 1 ]
+grep -qx "tvglow: there's no \`picture\` line" errors
