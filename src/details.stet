@@ -102,6 +102,11 @@ pub fn flag(picture: Picture, seen: [List<Color>], min_contrast: Percent) -> Lis
     }
   }
 
+  // The same rule in terms of the formula, with none of the helpers that the code uses.
+  claim every edge: Edge {
+    if is_detail(picture, edge) { result.has(edge) != stands_out(edge, seen, min_contrast) }
+  }
+
   // The report counts these, so none may be listed twice.
   claim has_no_repeats(result)
 
@@ -110,4 +115,10 @@ pub fn flag(picture: Picture, seen: [List<Color>], min_contrast: Percent) -> Lis
 
 spec fn has_vanished(edge: Edge, seen: [List<Color>]) -> Bool {
   seen[edge.cell.row][edge.cell.column] == seen[edge.neighbor().row][edge.neighbor().column]
+}
+
+spec fn stands_out(edge: Edge, seen: [List<Color>], percent: Int) -> Bool {
+  (x, y) = (edge.cell.column, edge.cell.row)
+  (next_x, next_y) = if edge.side == :right { (x + 1, y) } else { (x, y + 1) }
+  are_apart_by(seen[y][x], seen[next_y][next_x], percent)
 }
