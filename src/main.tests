@@ -94,3 +94,45 @@ test "--no-marks changes the image, and not the report" with scenarios {
     expect read_file_bytes("clean") == read_file_bytes("unflagged")
   })
 }
+
+const hall = "picture\nW.W\n\nset Hall\nglow 0\n"
+const stairs = "picture\nW.W\n\nset Stairs\nsharpness 0\nglow 0\n"
+
+// The run exited with 2 and no report, and said which file can't be the PPM image.
+fn is_refusal(ran: CommandResult, name: Str) -> Bool {
+  ran.exit_code == 2
+    and ran.stdout == ""
+    and ran.stderr.contains(name)
+    and ran.stderr.contains("PPM")
+}
+
+test "a second plan isn't replaced by the image, though an old image is" with scenarios {
+  report = """
+    The picture is 3 by 1, with 2 details (neighbors that differ).
+    A detail is blurred if its contrast on a set is below 20.
+
+    1. Stairs: blurs 2 details
+      . and W in 2 places: contrast 100 as typed, 6 at worst
+      row 1 |W.W|
+
+    """
+  old_image = "P6\n1 1\n255\nabc"
+  files: List<(Str, [u8])> = [("a.txt", hall), ("b.txt", stairs), ("tower.ppm", old_image)]
+  scenarios.run(main, autostart: false, files: files, () => {
+    ran = run_command("a.txt b.txt")
+    expect is_refusal(ran, "b.txt")
+    expect read_file("a.txt") == hall and read_file("b.txt") == stairs
+    expect read_file("tower.ppm") == old_image
+
+    expect run_command("b.txt tower.ppm --pixels 400 --contrast 20")
+      == CommandResult { stdout: report }
+    expect holds_whole_image("tower.ppm", 400)
+  })
+}
+
+fn holds_whole_image(name: Str, width: Int) -> Bool {
+  file = read_file_bytes(name) else return false
+  rest = file.strip_prefix("P6\n{width} ") else return false
+  (digits, some(pixels)) = rest.cut_bytes("\n255\n") else return false
+  digits.to_int() is some(height) and pixels.size == 3 * width * height
+}
