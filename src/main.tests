@@ -1,4 +1,5 @@
 // These tests run the real main on a simulated machine.
+import file_details
 import server/scenarios { CommandResult, read_file, read_file_bytes, run_command, write_file }
 
 const two_sets = """
@@ -135,4 +136,76 @@ fn holds_whole_image(name: Str, width: Int) -> Bool {
   rest = file.strip_prefix("P6\n{width} ") else return false
   (digits, some(pixels)) = rest.cut_bytes("\n255\n") else return false
   digits.to_int() is some(height) and pixels.size == 3 * width * height
+}
+
+const tiny_plan = "picture\nW\n\nset A\ndots slots 10"
+
+// Any other file must be left as it was, with no new file beside it.
+fn expect_replaced_only_if_image(held: [u8]) {
+  starts = ["P6 ", "P6\t", "P6\n", "P6\r", "P6\u{b}", "P6\u{c}"]
+  files: List<(Str, [u8])> = [("plan", tiny_plan), ("notes.ppm", held)]
+  scenarios.run(main, autostart: false, files: files, () => {
+    ran = run_command("plan notes.ppm -p 100")
+    if held.is_empty() or starts.any(start => held.starts_with(start)) {
+      expect ran.exit_code == 0 and holds_whole_image("notes.ppm", 100)
+    } else {
+      expect is_refusal(ran, "notes.ppm")
+      expect read_file_bytes("notes.ppm") == held
+    }
+
+    expect io.list_names(".") == ["notes.ppm", "plan"]
+  })
+}
+
+test "a file is replaced just if it's empty or begins like a PPM image" (
+  matching: u8,
+  rest: List<u8>,
+) with scenarios {
+  set_time_limit(120s)
+  expect_replaced_only_if_image(concat(["P6\n"[..Int(matching % 4)], rest]))
+}
+
+test "P6 has to be followed by white space, of any kind" with scenarios {
+  notes = "P60 is the portable on the top tier.\n"
+  expect_replaced_only_if_image(
+    each(
+      notes,
+      "",
+      "P6",
+      "P6#",
+      "P3\n",
+      "p6\n",
+      " P6\n",
+      "P6 ",
+      "P6\t",
+      "P6\r",
+      "P6\u{b}",
+      "P6\u{c}",
+    )
+  )
+}
+
+test "a file that can't be read isn't replaced" with scenarios {
+  held = each("", "P6\n1 1\n255\nabc")
+  with_tool(() => {
+    write_file("locked", held)
+    file_details.chmod("locked", 0o200)
+    expect is_refusal(run_command("plan locked -p 100"), "locked")
+    file_details.chmod("locked", 0o600)
+    expect read_file("locked") == held
+  })
+}
+
+test "the image isn't saved under the name of another format" with scenarios {
+  ending = each("svg", "png", "jpg", "jpeg", "gif", "pdf", "Jpeg")
+  name = "{each("tower", "tower.ppm", "")}.{each(ending, ending.upper_ascii())}"
+  with_tool(() => {
+    expect is_refusal(run_command("plan {name} -p 100"), name)
+    expect io.list_names(".") == ["plan", "typo"]
+  })
+}
+
+test "another format's name counts only as the ending" with scenarios {
+  name = each("tower.svg.ppm", "towersvg", "tower.svgs")
+  with_tool(() => { expect run_command("plan {name} -p 100").exit_code == 0 })
 }
