@@ -3,7 +3,6 @@
 ## Open questions
 - May reports change a little? In the image, red's and blue's glow is centered on their own dots, as rule 7 needs. Colors are still measured with that glow up to one dot off, since the owner asked that no report change. Measuring the centered glow would be truer and simpler. The example's first set would then blur 249 details and not 247, and its last 98 and not 104.
 - If so, should glow be worked out more finely too? It's worked out once for each group of dots, so a row gets more or less of it by where it falls. Sixty rows of black and white stripes, on `dots stripes` with `sharpness 100`, measure from about 48 to 54 by row, and from 22 to 34 with `glow 100`. With no glow they all measure alike.
-- Should OUT be refused if it's an existing file that isn't an image? Today it's replaced, so `tvglow *.txt` on two plans destroys the second. So does `cat plan | tvglow /dev/stdin plan` to the first. And `tower.svg` gets a PPM image, with no warning.
 - Should a comment that looks like a row be a mistake? If `#` is a letter and a blank line is left within the picture, the rows after it are dropped as comments if they all begin with `#`. Refusing them would also refuse a line of `####` that's meant as a divider.
 - Should crowded marks be drawn another way? Where a pixel of the picture gets under about three of the image, the dashes on a dithered area run together into solid white, which hides the picture there. Today the cure is `--no-marks` or more `--pixels`.
 
@@ -16,6 +15,7 @@
 6. A mistake in my plan is pointed out and never guessed at, and a run never overwrites my plan.
 7. The size of the image never adds a color that the set wouldn't show. Blur the image's light by a bell curve whose standard deviation is one group of dots, or two image pixels if that's more. Plain gray or white on a set with no misalignment then has red, green and blue within 5 of each other, out of 255. The picture's edges and the gleam are exempt, but not the fade that smear makes further in.
 8. I can still see the dots wherever the image has room for them, which is six pixels or more to a group. Smaller dots may fade or merge.
+9. Saving the tower never replaces a file of mine that holds something other than a PPM image.
 
 ## Other rules
 - Contrast is a distance between colors, so red on an equally bright green has some. It's √(0.3 Δr² + 0.6 Δg² + 0.1 Δb²) of the sRGB values, in percent and rounded down.
@@ -32,4 +32,5 @@
 - Labels are in capitals, with ? for a character that the font lacks. The report has the name as typed.
 - Giving a set the same setting twice, or a letter two colors, is a mistake. A `color` line may replace a standard letter's color.
 - If standard error is redirected to the plan, the run stops with no message, since that would land in the plan. Only a complaint about the command line itself still does.
-- An existing output file is replaced, but only once the new image is complete.
+- An old image is replaced only once the new one is complete. What OUT holds is looked at just before that, so a mistake in the plan is reported first.
+- Standard output is written in place by any of its names, so `tvglow plan out >> out` adds to the file, as `-` does.

@@ -24,6 +24,11 @@ Options is cli.Cli {
 // What would have been written into the plan.
 type PlanClash = image | standard_output | standard_error
 
+// Why the image can't be saved as OUT.
+type Refusal = other_format | other_contents | unreadable(io.Error)
+
+const other_formats: List<Text> = [".svg", ".png", ".jpg", ".jpeg", ".gif", ".pdf"]
+
 // A file is written only after a plan was read without a mistake, and never over that plan.
 claim never uses files except [files.read, io.save_or_print]
 
@@ -31,6 +36,13 @@ claim before io.save_or_print(out, _) {
   last io.read_text(plan_path, _) returned text
     and plan.parse(text) returned _
     and if out is some(path) { last io.is_same_file(plan_path, path) returned false }
+}
+
+// Nor is it written over anything but a PPM image. That's looked at after the image is made.
+claim before io.save_or_print(out, _) {
+  if out is some(path) {
+    after preview.make returned _ { check_contents(path) returned _ }
+  }
 }
 
 fn run(options: Options) {
@@ -48,20 +60,26 @@ fn run(options: Options) {
   }
 
   // Standard error comes first, since any other failure is reported there.
-  (plan_path, out) = (options.plan.path(), options.out.path())
+  plan_path = options.plan.path()
   if is_redirected("/dev/stderr", plan_path) { fail PlanClash.standard_error }
   if is_redirected("/dev/stdout", plan_path) { fail PlanClash.standard_output }
-
-  // A save replaces the file, so this has to be asked first.
-  is_image_on_stdout = is_stdout(options.out)
-  if out is some(path) and io.is_same_file(plan_path, path) { fail PlanClash.image }
+  if options.out.path() is some(path) and io.is_same_file(plan_path, path) { fail PlanClash.image }
 
   parsed = plan.parse(io.read_text(plan_path))
+
+  // Standard output is printed to by any of its names, since a save would replace its file.
+  out = if is_stdout(options.out) { none } else { options.out.path() }
+  if out is some(path) { check_name(path, options.out.text()) }
+
   made = preview.make(parsed, options.contrast, options.pixels, has_marks: not options.no_marks)
-  io.save_or_print(out, add => add(made.image.ppm()))
+  ppm = made.image.ppm()
+
+  // This comes last, since the file may have changed while the image was being made.
+  if out is some(path) { check_contents(path) }
+  io.save_or_print(out, add => add(ppm))
 
   // The report mustn't end up inside the image.
-  if is_image_on_stdout {
+  if out is none {
     io.print_error(made.report().trim_end())
   } else {
     io.write_stdout(made.report())
@@ -80,6 +98,49 @@ fn is_stdout(out: cli.FileOrDash) -> Bool {
   out.text() is "/dev/stdout" | "/dev/fd/1" or io.is_same_file(path, "/dev/stdout")
 }
 
+// A pipe or a device may have any name.
+fn check_name(out: Path, name: Str) {
+  if io.stat(out) is some(found) and found.kind != :file { return }
+  if other_formats.any(ending => name.lower_ascii().ends_with(ending)) { fail Refusal.other_format }
+}
+
+// A pipe or a device is never read.
+fn check_contents(out: Path) {
+  claim if succeeds {
+    last io.stat(out) returned found
+      and if found?.kind == :file {
+        last first_bytes(out, _) returned start and is_expendable(start)
+      }
+  }
+
+  if io.stat(out)?.kind != :file { return }
+  start = first_bytes(out, 3) catch e { fail Refusal.unreadable(e) }
+  if start is not [] | ['P', '6', ' ' | '\t'..='\r'] { fail Refusal.other_contents }
+}
+
+// The file is empty, or begins with P6 and then white space.
+spec fn is_expendable(start: [u8]) -> Bool {
+  start.size == 0
+    or (start.size >= 3
+      and start[0] == 'P'
+      and start[1] == '6'
+      and start[2] is 9 | 10 | 11 | 12 | 13 | 32)
+}
+
+fn first_bytes(file: Path, count: Size) -> List<u8> {
+  var bytes = List<u8>()
+  io.open(file).read_with(max_bytes: count, chunk => bytes.extend(chunk))
+  bytes
+}
+
+fn Refusal.reason(self) -> LogLine {
+  match self {
+    :other_format => "that's the name of another format"
+    :other_contents => "that file holds something else"
+    :unreadable(e) => "that file can't be read, and may hold something else ({e})"
+  }
+}
+
 fn describe(mistake: Mistake) -> Text {
   if mistake.line is some(line) { "line {line}: {mistake.message}" } else { mistake.message }
 }
@@ -94,6 +155,9 @@ fn main() -> u8 {
         io.report(2, "tvglow: standard output is redirected to the plan")
       }
       PlanClash(:standard_error) => 2  // A message would land in the plan.
+      Refusal(refusal) => {
+        io.report(2, "tvglow: won't save a PPM image as {options.out}: {refusal.reason()}")
+      }
       io.Error(e) => io.report(2, "tvglow: {e}")
     }
   }

@@ -15,6 +15,9 @@ const two_sets = """
     dots triads 20
   """
 
+const tiny_plan = "picture\nW\n\nset A\ndots slots 10"
+const old_image = "P6\n1 1\n255\nabc"
+
 fn with_tool(scene: fn()) {
   files: List<(Str, [u8])> = [("plan", two_sets), ("typo", "set A\n  beam wide")]
   scenarios.run(main, autostart: false, files: files, scene)
@@ -77,7 +80,7 @@ test "the plan is never overwritten, and a bad plan leaves the old image" with s
 
 test "a crash or a failing disk leaves the old image or the whole new one" with scenarios {
   set_time_limit(120s)
-  files: List<(Str, [u8])> = [("plan", "picture\nW\n\nset A\ndots slots 10"), ("out", "old")]
+  files: List<(Str, [u8])> = [("plan", tiny_plan), ("out", old_image)]
   scenarios.run(main, autostart: false, files: files, () => {
     scenarios.check_all_or_nothing("plan out -p 100")
   })
@@ -117,7 +120,6 @@ test "a second plan isn't replaced by the image, though an old image is" with sc
       row 1 |W.W|
 
     """
-  old_image = "P6\n1 1\n255\nabc"
   files: List<(Str, [u8])> = [("a.txt", hall), ("b.txt", stairs), ("tower.ppm", old_image)]
   scenarios.run(main, autostart: false, files: files, () => {
     ran = run_command("a.txt b.txt")
@@ -138,13 +140,12 @@ fn holds_whole_image(name: Str, width: Int) -> Bool {
   digits.to_int() is some(height) and pixels.size == 3 * width * height
 }
 
-const tiny_plan = "picture\nW\n\nset A\ndots slots 10"
-
 // Any other file must be left as it was, with no new file beside it.
 fn expect_replaced_only_if_image(held: [u8]) {
   starts = ["P6 ", "P6\t", "P6\n", "P6\r", "P6\u{b}", "P6\u{c}"]
   files: List<(Str, [u8])> = [("plan", tiny_plan), ("notes.ppm", held)]
   scenarios.run(main, autostart: false, files: files, () => {
+    names = io.list_names(".")
     ran = run_command("plan notes.ppm -p 100")
     if held.is_empty() or starts.any(start => held.starts_with(start)) {
       expect ran.exit_code == 0 and holds_whole_image("notes.ppm", 100)
@@ -153,7 +154,7 @@ fn expect_replaced_only_if_image(held: [u8]) {
       expect read_file_bytes("notes.ppm") == held
     }
 
-    expect io.list_names(".") == ["notes.ppm", "plan"]
+    expect io.list_names(".") == names
   })
 }
 
@@ -186,7 +187,7 @@ test "P6 has to be followed by white space, of any kind" with scenarios {
 }
 
 test "a file that can't be read isn't replaced" with scenarios {
-  held = each("", "P6\n1 1\n255\nabc")
+  held = each("", old_image)
   with_tool(() => {
     write_file("locked", held)
     file_details.chmod("locked", 0o200)
@@ -200,8 +201,9 @@ test "the image isn't saved under the name of another format" with scenarios {
   ending = each("svg", "png", "jpg", "jpeg", "gif", "pdf", "Jpeg")
   name = "{each("tower", "tower.ppm", "")}.{each(ending, ending.upper_ascii())}"
   with_tool(() => {
+    names = io.list_names(".")
     expect is_refusal(run_command("plan {name} -p 100"), name)
-    expect io.list_names(".") == ["plan", "typo"]
+    expect io.list_names(".") == names
   })
 }
 

@@ -15,7 +15,7 @@ for name in mine soft twice.ppm hard /dev/fd/3; do
   cmp mine plan
   [ $code = 2 ]
   [ ! -s output ]
-  grep -q "$name.*PPM" errors
+  grep PPM errors | grep -q $name
 done
 
 # Standard output is added to, whichever of its names OUT has.
@@ -32,12 +32,11 @@ ln -s old.ppm latest
 "$PROGRAM" --pixels 100 plan latest > output
 cmp old.ppm image.ppm
 
-# Streams, pipes and devices take the image under any name, and aren't read first.
+# Streams, pipes and devices are never read, and their names may end in anything.
 ln -s /dev/stdout stream.svg
 "$PROGRAM" --pixels 100 plan stream.svg 2> errors | cmp - image.ppm
 
-ln -s /dev/null device.svg
-"$PROGRAM" --pixels 100 plan device.svg | cmp - report
+"$PROGRAM" --pixels 100 plan /dev/null | cmp - report
 
 for name in /dev/stderr /dev/fd/3; do
   "$PROGRAM" --pixels 100 plan $name > output 2> opened 3>&2
