@@ -196,3 +196,8 @@ test "a picture is read only if its rows line up as they were typed" (
     expect parse(text).picture == art.picture()
   }
 }
+
+test "rows that begin with # aren't dropped as comments after a blank line" {
+  expect mistake_in("picture\n#..#\n####\n\n#..#\n#..#\n\ncolor # white\nset Hall\n")
+    .starts_with("5: this line could be a row or a comment")
+}
