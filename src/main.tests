@@ -211,3 +211,30 @@ test "another format's name counts only as the ending" with scenarios {
   name = each("tower.svg.ppm", "towersvg", "tower.svgs")
   with_tool(() => { expect run_command("plan {name} -p 100").exit_code == 0 })
 }
+
+test "a comment that could be a row exits with 1, and other comments are skipped" with scenarios {
+  report = """
+    The picture is 4 by 3, with 8 details (neighbors that differ).
+    A detail is blurred if its contrast on a set is below 10.
+
+    1. Hall: keeps every detail
+
+    """
+  files: List<(Str, [u8])> = [
+    ("split", "picture\n#..#\n####\n\n#..#\n#..#\n\ncolor # white\nset Hall\n"),
+    (
+      "whole",
+      "####\ncolor # white\npicture\n#..#\n####\n#..#\n\n########\n#top\nset Hall\nglow 0\n",
+    ),
+  ]
+
+  scenarios.run(main, autostart: false, files: files, () => {
+    ran = run_command("split tower.ppm")
+    expect ran.exit_code == 1 and ran.stdout == "" and ran.stderr.contains("comment")
+    expect read_file_bytes("tower.ppm") is none
+
+    write_file("tower.ppm", "")
+    expect run_command("whole tower.ppm --pixels 400") == CommandResult { stdout: report }
+    expect holds_whole_image("tower.ppm", 400)
+  })
+}

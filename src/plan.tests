@@ -201,3 +201,46 @@ test "rows that begin with # aren't dropped as comments after a blank line" {
   expect mistake_in("picture\n#..#\n####\n\n#..#\n#..#\n\ncolor # white\nset Hall\n")
     .starts_with("5: this line could be a row or a comment")
 }
+
+// How a comment differs from a row of the picture.
+type Difference = nothing | trailing_space | wider | narrower | indent | uncolored_letter | space
+
+fn comment_like(row: Str, indent: Str, difference: Difference) -> Text {
+  match difference {
+    :nothing => "{indent}#o{row}"
+    :trailing_space => "{indent}#o{row} \t"
+    :wider => "{indent}#oo{row}"
+    :narrower => "{indent}#{row}"
+    :indent => "{if indent == " " { "\t" } else { " " }}#o{row}"
+    :uncolored_letter => "{indent}#x{row}"
+    :space => "{indent}# {row}"
+  }
+}
+
+test "a comment is a mistake just if it's below the picture and could be one of its rows" (
+  art: AnyPicture,
+  usual: u8,
+  comments: List<(u8, Difference)>,
+  has_hash_color: Bool,
+) {
+  (rows, indent) = (art.rows(), indents[Int(usual) % indents.size])
+  var above: List<Text> = [comment_like(rows[0], indent, :nothing), "picture"]
+  above.append(rows.map(row => "{indent}WW{row}"))
+  above.push("")
+
+  var below: List<(Text, Bool)> = [("set A", false), ("color o tan", false)]
+  if has_hash_color { below.push(("color # white", false)) }
+  for (place, difference) in comments {
+    comment = comment_like(rows[Int(place) % rows.size], indent, difference)
+    could_be_row = has_hash_color and difference is :nothing | :trailing_space
+    below.insert(Int(place) % (below.size + 1), (comment, could_be_row))
+  }
+
+  text = (above + below.map(((line, _)) => line)).join("\n")
+  if below.find_where(((_, could_be_row)) => could_be_row) is some(at) {
+    expect mistake_in(text)
+      .starts_with("{above.size + at + 1}: this line could be a row or a comment")
+  } else {
+    expect parse(text).picture.height() == art.height
+  }
+}
