@@ -3,7 +3,6 @@
 ## Open questions
 - May reports change a little? In the image, red's and blue's glow is centered on their own dots, as rule 7 needs. Colors are still measured with that glow up to one dot off, since the owner asked that no report change. Measuring the centered glow would be truer and simpler. The example's first set would then blur 249 details and not 247, and its last 98 and not 104.
 - If so, should glow be worked out more finely too? It's worked out once for each group of dots, so a row gets more or less of it by where it falls. Sixty rows of black and white stripes, on `dots stripes` with `sharpness 100`, measure from about 48 to 54 by row, and from 22 to 34 with `glow 100`. With no glow they all measure alike.
-- Should a comment that looks like a row be a mistake? If `#` is a letter and a blank line is left within the picture, the rows after it are dropped as comments if they all begin with `#`. Refusing them would also refuse a line of `####` that's meant as a divider.
 - Should crowded marks be drawn another way? Where a pixel of the picture gets under about three of the image, the dashes on a dithered area run together into solid white, which hides the picture there. Today the cure is `--no-marks` or more `--pixels`.
 
 ## Rules that must always hold

@@ -12,11 +12,14 @@ pub data Mistake { line: Int?, message: Text }
 // A mistake in the line that's being read.
 type BadLine { message: Text }
 
+type Comment { line: Int, text: Text }
+
 // What has been read so far. The picture stays as text, since its colors may come after it.
 type Draft {
   picture_line: Int? = none,
   rows: List<Text> = [],
   is_in_picture: Bool = false,
+  comments_below: List<Comment> = [],  // Those below the picture.
   palette: Palette = Map(),
   tiers: List<List<Television>> = [],
   settings_given: Set<Text> = Set(),  // For the latest set.
@@ -41,7 +44,13 @@ fn Draft.read_line(edit self, typed: Str, line_number: Int) {
   }
 
   // In a picture, # is a letter like any other.
-  if line.starts_with("#") and not @is_in_picture { return }
+  if line.starts_with("#") and not @is_in_picture {
+    if @picture_line is not none {
+      @comments_below.push(Comment { line: line_number, text: typed.trim_end() })
+    }
+
+    return
+  }
 
   // Names and letters are printed in the report.
   if line.char_list().any(c => c != '\t' and c.is_unsafe_to_print()) {
@@ -176,9 +185,23 @@ fn Draft.finish(self) -> Plan {
     fail Mistake { line: start + 1 + e.row, message: e.message }
   }
 
+  for comment in @comments_below {
+    if could_be_row(comment.text, @rows[0], palette) {
+      fail Mistake {
+        line: comment.line,
+        message: "this line could be a row or a comment: join it to the picture, or reword it",
+      }
+    }
+  }
+
   if @tiers.is_empty() {
     fail Mistake { line: none, message: "there's no `set NAME` line" }
   }
 
   Plan { picture: art, tiers: @tiers.map(tier => Tier(tier)) }
+}
+
+fn could_be_row(line: Str, first_row: Str, palette: Palette) -> Bool {
+  _ = picture.parse([first_row, line], palette) catch _ { return false }
+  true
 }
