@@ -261,3 +261,15 @@ test "a perfect set flags close shades, not red on an equally bright green, and 
   expect group.any(light => light.g > 0.8 and light.r + light.b < 0.03)
   expect group.any(light => light.b > 0.8 and light.r + light.g < 0.03)
 }
+
+test "identical stripes get the same verdict" {
+  rows = "WWWWWWWW\n........\n".repeat(30)
+  blinds = plan.parse("picture\n{rows}\nset Blinds\ndots stripes\nsharpness 100\nglow 100\n")
+  expect make(blinds, 22, 400, has_marks: true).report() == """
+    The picture is 8 by 60, with 472 details (neighbors that differ).
+    A detail is blurred if its contrast on a set is below 22.
+
+    1. Blinds: keeps every detail
+
+    """
+}
