@@ -1,3 +1,4 @@
+import ./samples { is_same_light }
 import ./television { Pattern }
 
 fn red_square(glow: Percent) -> Image {
@@ -41,4 +42,47 @@ test "centered glow spreads each color alike around its own dots" {
       expect row[x + dot_width].b.is_near(row[x].g, 0.00001)
     }
   }
+}
+
+type Column = Int where 0 <= it < 240
+type Row = Int where 0 <= it < 30
+
+// The rows are counted from `top`.
+fn glowing(lit: [(Column, Row)], top: Int, glow: Percent) -> Image {
+  var face = Image.filled_by(240, 180, (_, _) => shading.black)
+  for (x, y) in lit { face.rows[top + y][x] = shading.white }
+  add(edit face, glow).apply(edit face)
+  face
+}
+
+test "any light has the same glow, however far down the face it falls" (
+  lit: List<(Column, Row)>,
+  shift: Row,
+  glow: Percent,
+) {
+  (upper, lower) = (glowing(lit, 60, glow), glowing(lit, 60 + shift, glow))
+  for y in 0..150 {
+    for x, light in upper.rows[y] { expect is_same_light(light, lower.rows[y + shift][x]) }
+  }
+}
+
+// The figures are those of the glow that the owner asked to keep, in texels.
+test "on average, a dot's glow keeps its strength and its width" {
+  var stayed: F32 = 0, nearby: F32 = 0, variance = vec2(0, 0)
+  for top in 174..186 {
+    var face = Image.filled_by(480, 360, (_, _) => shading.black)
+    face.rows[top][245] = rgb(0, 1, 0) / 12
+    add(edit face, 100).apply(edit face)
+    stayed += face.rows[top][245].g
+    for y, row in face.rows {
+      for x, light in row {
+        offset = image.point(x - 245, y - top)
+        variance += offset.times(offset) * light.g
+        if offset.length() < 12 { nearby += light.g }
+      }
+    }
+  }
+
+  expect stayed.is_near(0.303, 0.001) and nearby.is_near(0.847, 0.005)
+  expect variance.x.sqrt().is_near(5.72, 0.02) and variance.y.sqrt().is_near(6.39, 0.02)
 }

@@ -31,6 +31,9 @@ fn fit(picture_size: Vec2, face_size: Vec2) -> Raster {
 pub data Showing { face: Face, seen: List<List<Color>> }
 
 pub fn show(picture: Picture, set: Television) -> Showing {
+  // Colors are measured on the very light that's returned to be drawn.
+  claim result.seen == viewer.see(picture, result.face, set.pattern)
+
   var face = scan(picture, set)
   centering = glow.add(edit face.light, set.glow)
 
