@@ -1,8 +1,6 @@
 # Notes
 
 ## Open questions
-- May reports change a little? In the image, red's and blue's glow is centered on their own dots, as rule 7 needs. Colors are still measured with that glow up to one dot off, since the owner asked that no report change. Measuring the centered glow would be truer and simpler. The example's first set would then blur 249 details and not 247, and its last 98 and not 104.
-- If so, should glow be worked out more finely too? It's worked out once for each group of dots, so a row gets more or less of it by where it falls. Sixty rows of black and white stripes, on `dots stripes` with `sharpness 100`, measure from about 48 to 54 by row, and from 22 to 34 with `glow 100`. With no glow they all measure alike.
 - Should crowded marks be drawn another way? Where a pixel of the picture gets under about three of the image, the dashes on a dithered area run together into solid white, which hides the picture there. Today the cure is `--no-marks` or more `--pixels`.
 
 ## Rules that must always hold
@@ -15,6 +13,7 @@
 7. The size of the image never adds a color that the set wouldn't show. Blur the image's light by a bell curve whose standard deviation is one group of dots, or two image pixels if that's more. Plain gray or white on a set with no misalignment then has red, green and blue within 5 of each other, out of 255. The picture's edges and the gleam are exempt, but not the fade that smear makes further in.
 8. I can still see the dots wherever the image has room for them, which is six pixels or more to a group. Smaller dots may fade or merge.
 9. Saving the tower never replaces a file of mine that holds something other than a PPM image.
+10. Details are measured on the same light that the image is drawn from.
 
 ## Other rules
 - Contrast is a distance between colors, so red on an equally bright green has some. It's √(0.3 Δr² + 0.6 Δg² + 0.1 Δb²) of the sRGB values, in percent and rounded down.
@@ -24,6 +23,7 @@
 - The report lists the commonest pair of letters first. Pairs that tie are in the reading order of their first blurred detail, with the one to a pixel's right before the one below it.
 - Each row of the picture is one scan line. Smear, beam width and misalignment are measured in the picture's pixels.
 - A wide beam, misalignment and glow do carry light into nearby rows. Rule 2 is about the signal.
+- A row's glow doesn't depend on how far down the screen it falls. Along a row, each color's glow spreads from its own place in each group of dots, so a shifted row of triads shares its glow between two groups.
 - Screens are 4:3. The picture is centered, with square pixels and a margin. Light that's smeared or misaligned past the rim is lost.
 - A beam that's thinner than the slots or triads makes moiré, which counts in what's measured.
 - The image rolls the brightest light off, as film does. So a screen looks dimmer, and its bright colors paler, where its dots show than where they merge.

@@ -1,7 +1,10 @@
 // Light that scatters inside the glass. This is the first stage at which colors mix.
+//
+// Along a row, glow is worked out once for each group of dots. Down the face it's worked out for
+// every texel, since a scan line can fall anywhere.
 import parallel
-import shading { Rgb, rgb, vec2 }
-import ./image { Image, Rect, center_of, round_down, round_up }
+import shading { Rgb, rgb }
+import ./image { Image, round_down, round_up }
 import ./phosphor { dot_width, group_width }
 import ./television { Percent }
 import ./window
@@ -15,100 +18,85 @@ const halo_share: F32 = 0.3
 // The halo's standard deviation, as a share of the screen's width.
 const halo_radius: F32 = 0.018
 
-// Glow is worked out for each group of dots, and spreads from the group's middle. That leaves red's
-// too far right and blue's too far left, which tints any fade. This is the light that moves them
-// back, with a row for each group's height of the face.
-pub type Centering { changes: Image }
-
-pub fn add(edit face: Image, glow: Percent) -> Centering {
-  // Scattered light is smooth, so one value for each group of dots is enough.
-  scattered = scatter(shrink(face, group_width))
-  added = Image.filled_by(face.width(), scattered.height(), (x, y) => light_at(scattered, x, y))
+pub fn add(edit face: Image, glow: Percent) {
+  near = blur_down(group_means(face), near_weights, spacing: 1)
+  bell = bell_weights(halo_radius * F32(near.width()))
+  halo = blur_down(blur_across(near, bell), bell, spacing: group_width)
   share = most_scattered * F32(glow) / 100
-  centering = Centering(face, added, share)
   face.rows.parallel_each((y, edit row) => {
-    for x, light in row_at(added, y) { row[x] = row[x].mix(light, share) }
-  })
+    groups = List.filled_by(near.width(), x => near.rows[y][x].mix(halo.rows[y][x], halo_share))
 
-  centering
-}
-
-fn Centering.new(dots: Image, added: Image, share: F32) -> Centering {
-  centered = scatter(shrink_by_color(dots))
-  changes = Image.filled_by(added.width(), added.height(), (x, y) => {
-    red = light_at(centered, x + dot_width, y).r
-    blue = light_at(centered, x - dot_width, y).b
-    rgb(red - added.rows[y][x].r, 0, blue - added.rows[y][x].b) * share
-  })
-
-  Centering { changes }
-}
-
-pub fn Centering.apply(self, edit face: Image) {
-  face.rows.parallel_each((y, edit row) => {
-    for x, change in row_at(@changes, y) { row[x] += change }
+    // Each color goes back to where `group_means` took it from. This starts a dot left of the face.
+    spread = List.filled_by(row.size + 2 * dot_width, x => light_at(groups, x - dot_width))
+    for x, edit light in row {
+      scattered = rgb(spread[x + 2 * dot_width].r, spread[x + dot_width].g, spread[x].b)
+      light = light.mix(scattered, share)
+    }
   })
 }
 
-fn scatter(near: Image) -> Image {
-  halo = blur(near, halo_radius * F32(near.width()))
-  Image.filled_by(near.width(), near.height(), (x, y) => {
-    near.rows[y][x].mix(halo.rows[y][x], halo_share)
-  })
-}
-
-// The light at a column of the face, in one row of an image that has a pixel for each group.
-fn light_at(groups: Image, column: Int, row: Int) -> Rgb {
-  center = vec2((F32(column) + 0.5) / F32(group_width), F32(row) + 0.5)
-  groups.mean_over(Rect { center, size: vec2(1, 1) })
-}
-
-// The light along a row of the face, from an image that has a row for each group's height.
-fn row_at(bands: Image, y: Int) -> List<Rgb> {
-  center = (F32(y) + 0.5) / F32(group_width)
-  (top, bottom) = (center - 0.5, center + 0.5)
-  var row = List.filled(bands.width(), shading.black)
-  for band in max(round_down(top), 0)..min(round_up(bottom), bands.height()) {
-    weight = image.overlap(band, top, bottom)
-    for x, light in bands.rows[band] { row[x] += light * weight }
-  }
-
-  row
-}
-
-fn shrink(source: Image, factor: Int) -> Image {
-  Image.filled_by(source.width().ceil_div(factor), source.height().ceil_div(factor), (x, y) => {
-    source.mean_over(Rect { center: center_of(x, y) * F32(factor), size: vec2(1, 1) * F32(factor) })
-  })
-}
-
-// Shrinks each group of dots to a pixel. Red is taken from a dot further left than green, and blue
-// from a dot further right, so that each color's dots lie alike in its squares.
-fn shrink_by_color(dots: Image) -> Image {
-  side = F32(group_width)
+// Shrinks each row to a pixel for each group of dots. Red is taken from a dot further left than
+// green, and blue from a dot further right, since glow that isn't centered on its own dots tints
+// any fade.
+fn group_means(dots: Image) -> Image {
   columns = List.filled_by(3 * dots.width().ceil_div(group_width), dot => {
-    window.box(F32((dot - 1) * dot_width), side)
+    window.box(F32((dot - 1) * dot_width), F32(group_width))
   })
 
-  rows = parallel.filled_by(dots.height().ceil_div(group_width), y => {
-    means = window.weighted_means(dots, columns, window.box(F32(y) * side, side))
+  rows = parallel.filled_by(dots.height(), y => {
+    means = window.weighted_means(dots, columns, window.box(F32(y), 1))
     means.chunks(3).map(group => rgb(group[0].r, group[1].g, group[2].b))
   })
 
   Image { rows }
 }
 
-// A Gaussian blur.
-fn blur(source: Image, radius: F32) -> Image {
-  reach = round_up(4 * radius)
-  curve = List.filled_by(2 * reach + 1, at => shading.exp(-(F32(at - reach) / radius).powi(2) / 2))
-  total = curve.sum(height => height)
-  weights = curve.map(height => height / total)
-  blur_rows_and_transpose(blur_rows_and_transpose(source, weights), weights)
+// The light at a column of the face, from a row that has a pixel for each group. There's no light
+// beyond its ends.
+fn light_at(groups: [Rgb], column: Int) -> Rgb {
+  place = (F32(column) + 0.5) / F32(group_width) - 0.5
+  left = round_down(place)
+  (groups.get(left) else shading.black).mix(
+    groups.get(left + 1) else shading.black,
+    place - F32(left),
+  )
 }
 
-fn blur_rows_and_transpose(source: Image, weights: [F32]) -> Image {
-  Image.filled_by(source.height(), source.width(), (y, x) => convolve(source.rows[y], x, weights))
+// How the light that stays by its dots spreads up and down. This is a quadratic B-spline, which is
+// a blur by one group's height, three times over.
+const near_weights: List<F32> = symmetric_weights(3 * group_width / 2, texels => {
+  groups = texels / F32(group_width)
+  if groups < 0.5 { 0.75 - groups * groups } else { (1.5 - groups).powi(2) / 2 }
+})
+
+fn bell_weights(radius: F32) -> List<F32> {
+  symmetric_weights(round_up(4 * radius), distance => shading.exp(-(distance / radius).powi(2) / 2))
+}
+
+// They add up to 1, and `height` gets each one's distance from the middle.
+fn symmetric_weights(reach: Int, height: fn(F32) -> F32) -> List<F32> {
+  curve = List.filled_by(2 * reach + 1, at => height(F32(at - reach).abs()))
+  total = curve.sum()
+  curve.map(weight => weight / total)
+}
+
+// The weights are `spacing` rows apart.
+fn blur_down(source: Image, weights: [F32], spacing: Int) -> Image {
+  rows = parallel.filled_by(source.height(), y => {
+    var total = List.filled(source.width(), shading.black)
+    for at, weight in weights {
+      row = source.rows.get(y + (at - weights.size / 2) * spacing) else continue
+      for x, light in row { total[x] += light * weight }
+    }
+
+    total
+  })
+
+  Image { rows }
+}
+
+fn blur_across(source: Image, weights: [F32]) -> Image {
+  Image.filled_by(source.width(), source.height(), (x, y) => convolve(source.rows[y], x, weights))
 }
 
 fn convolve(row: [Rgb], center: Int, weights: [F32]) -> Rgb {

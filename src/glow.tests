@@ -1,12 +1,13 @@
+import shading { vec2 }
 import ./samples { is_same_light }
 import ./television { Pattern }
 
-fn red_square(glow: Percent) -> Image {
+fn red_square(glow: Percent, shift: Int = 0) -> Image {
   var face = Image.filled_by(480, 360, (x, y) => {
-    if 228 <= x < 252 and 168 <= y < 192 { rgb(1, 0, 0) } else { shading.black }
+    if 228 <= x - shift < 252 and 168 <= y < 192 { rgb(1, 0, 0) } else { shading.black }
   })
 
-  _ = add(edit face, glow)
+  add(edit face, glow)
   face
 }
 
@@ -15,7 +16,15 @@ test "no glow leaves the dots as they were" {
 }
 
 test "glow spreads evenly in all directions, and fades with distance" {
-  rows = red_square(100).rows
+  // Along a row, glow spreads from where the dots are. This square isn't made of dots, so it's
+  // tried at each place in a group.
+  faces = List.filled_by(group_width, shift => red_square(100, shift))
+  rows = Image.filled_by(300, 200, (x, y) => {
+    var total = shading.black
+    for shift, face in faces { total += face.rows[y][x + shift] }
+    total / F32(faces.size)
+  }).rows
+
   expect rows[180][256].r > rows[180][270].r > rows[180][282].r > 0
   for light in [rows[180][223], rows[196][240], rows[163][240]] {
     expect light.r.is_near(rows[180][256].r, 0.0001)
@@ -35,7 +44,7 @@ test "centered glow spreads each color alike around its own dots" {
     if 48 <= x - Int(gun) * dot_width < 72 and top <= y < top + 4 { 1 } else { 0 }
   })
 
-  add(edit face, each(0, 40, 100)).apply(edit face)
+  add(edit face, each(0, 40, 100))
   for row in face.rows {
     for x in dot_width..row.size - dot_width {
       expect row[x - dot_width].r.is_near(row[x].g, 0.00001)
@@ -51,7 +60,7 @@ type Row = Int where 0 <= it < 30
 fn glowing(lit: [(Column, Row)], top: Int, glow: Percent) -> Image {
   var face = Image.filled_by(240, 180, (_, _) => shading.black)
   for (x, y) in lit { face.rows[top + y][x] = shading.white }
-  add(edit face, glow).apply(edit face)
+  add(edit face, glow)
   face
 }
 
@@ -72,7 +81,7 @@ test "on average, a dot's glow keeps its strength and its width" {
   for top in 174..186 {
     var face = Image.filled_by(480, 360, (_, _) => shading.black)
     face.rows[top][245] = rgb(0, 1, 0) / 12
-    add(edit face, 100).apply(edit face)
+    add(edit face, 100)
     stayed += face.rows[top][245].g
     for y, row in face.rows {
       for x, light in row {

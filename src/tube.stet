@@ -35,11 +35,8 @@ pub fn show(picture: Picture, set: Television) -> Showing {
   claim result.seen == viewer.see(picture, result.face, set.pattern)
 
   var face = scan(picture, set)
-  centering = glow.add(edit face.light, set.glow)
-
-  // Measuring after the centering would change reports, which the owner asked to keep (NOTES.md).
+  glow.add(edit face.light, set.glow)
   seen = viewer.see(picture, face, set.pattern)
-  centering.apply(edit face.light)
   Showing { face, seen }
 }
 
