@@ -273,3 +273,30 @@ test "identical stripes get the same verdict" {
 
     """
 }
+
+fn dithered_brick(width: Int, height: Int) -> Text {
+  rows = "{"ac".repeat(width / 2)}\n{"ca".repeat(width / 2)}\n".repeat(height / 2)
+  "color a #b05038\ncolor c #903828\npicture\n{rows}\n"
+}
+
+test "dithered brick stays brick red under its marks" {
+  shown = show_one("{dithered_brick(32, 24)}set Brick\nglow 0\n", 100)
+  var expected = """
+    The picture is 32 by 24, with 1,480 details (neighbors that differ).
+    A detail is blurred if its contrast on a set is below 10.
+
+    1. Brick: blurs 1,468 details
+      a and c in 1,468 places: contrast 10 as typed, 1 at worst
+
+    """
+  for row in 1..=24 {
+    expected.add("  row {"{row}".pad_start(2)} |{["ca", "ac"][row % 2].repeat(16)}|\n")
+  }
+
+  expect shown.report == expected
+
+  middle = shown.drawn.image.rows[38..54].flat_map(row => row[36..52].map(image.to_color))
+  expect (middle.sum(color => Int(color.red())) / middle.size - 176).abs() < 50
+  expect (middle.sum(color => Int(color.green())) / middle.size - 86).abs() < 50
+  expect (middle.sum(color => Int(color.blue())) / middle.size - 64).abs() < 50
+}
