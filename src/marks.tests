@@ -3,6 +3,7 @@ import ./image { Image, Rect, center_of, round_down }
 import ./picture { Cell, Picture }
 import ./samples { AnyPicture }
 import ./television { Percent, Television }
+import ./tube { Raster }
 
 const screen = Rect { center: vec2(-300, 500), size: vec2(320, 240) }
 
@@ -82,6 +83,156 @@ test "every flagged boundary has a dash, and no other has" (art: AnyPicture, cur
         light = light_at(marked, (place - marked.top_left) / marked.pixel_size)
         expect if is_marked { light.g > 0.4 } else { light == gray(0.25) }
       }
+    }
+  }
+}
+
+// Marks only ask where the picture lies. This one is 4:3.
+fn unlit_face(columns: Int) -> Face {
+  raster = Raster { top_left: vec2(0.16, 0.12), pixel_size: 3.68 / F32(columns) }
+  Face { light: Image.filled_by(4, 3, (_, _) => shading.black), raster }
+}
+
+fn plain_screen(color: u32, pixels: Int) -> Canvas {
+  var target = Canvas(screen, pixels)
+  light = shading.srgb(color & 0xffffff)
+  target.paint(screen, (_, _) => light)
+  target
+}
+
+// How far the marks move each pixel of a plain screen in the file: its red, its green and its blue.
+fn moves(
+  color: u32,
+  pixels: Int,
+  columns: Int,
+  curve: Percent,
+  flagged: [Edge],
+) -> List<List<List<Int>>> {
+  var target = plain_screen(color, pixels)
+  plain = levels(target.image.rows[0][0])
+  draw(edit target, Glass { area: screen, curve }, unlit_face(columns), flagged)
+  marked = target.image.rows.map(row => row.map(levels))
+  List.filled_by(3, gun => marked.map(row => row.map(pixel => pixel[gun] - plain[gun])))
+}
+
+fn levels(light: Rgb) -> [Int; 3] {
+  color = image.to_color(light)
+  [Int(color.red()), Int(color.green()), Int(color.blue())]
+}
+
+// Both boundaries of each chosen pixel of a 4:3 picture.
+fn edges_where(columns: Int, is_chosen: fn(Int, Int) -> Bool) -> List<Edge> {
+  var edges = List<Edge>()
+  for row in 0..columns * 3 / 4 - 1 {
+    for column in 0..columns - 1 {
+      if not is_chosen(column, row) { continue }
+      for side in details.Side.all { edges.push(Edge { cell: Cell { column, row }, side }) }
+    }
+  }
+
+  edges
+}
+
+// The largest mean, up or down, of all the squares that are at least this wide.
+fn worst_square(moved: [List<Int>], min_side: Int) -> F64 {
+  (width, height) = (moved[0].size, moved.size)
+  var sums = List.filled(height + 1, List.filled(width + 1, 0))
+  for y, row in moved {
+    for x, move in row {
+      sums[y + 1][x + 1] = move + sums[y][x + 1] + sums[y + 1][x] - sums[y][x]
+    }
+  }
+
+  var worst: F64 = 0
+  for side in min_side..=height {
+    for y in 0..=height - side {
+      for x in 0..=width - side {
+        total = sums[y + side][x + side] - sums[y][x + side] - sums[y + side][x] + sums[y][x]
+        worst = max(worst, F64(total.abs()) / F64(side * side))
+      }
+    }
+  }
+
+  worst
+}
+
+fn expect_colors_show(color: u32, pixels: Int, columns: Int, curve: Percent, flagged: [Edge]) {
+  // The picture's pixels are smallest in its corners.
+  (glass, face) = (Glass { area: screen, curve }, unlit_face(columns))
+  four_across = (glass.place_of(face, vec2(4, 0)) - glass.place_of(face, vec2(0, 0))).x
+  min_side = max(16, round_down(four_across * F32(pixels) / screen.size.x))
+  for moved in moves(color, pixels, columns, curve, flagged) {
+    expect worst_square(moved, min_side) <= 50
+  }
+}
+
+type Pixels = Int where 24 <= it <= 100
+type Columns = Int where 4 <= it <= 100
+type Step = Int where 1 <= it <= 4
+
+// Every so many pixels of a rectangle, whose middle and reach are in percent of the picture's
+// width.
+data Crowd { middle: (Percent, Percent), reach: (Percent, Percent), step: (Step, Step) }
+
+fn Crowd.has(self, columns: Int, x: Int, y: Int) -> Bool {
+  (100 * x / columns - @middle.0).abs() <= @reach.0
+    and x % @step.0 == 0
+    and (100 * y / columns - @middle.1).abs() <= @reach.1
+    and y % @step.1 == 0
+}
+
+test "marks move no square's average color by more than 50" (
+  color: u32,
+  pixels: Pixels,
+  columns: Columns,
+  curve: Percent,
+  crowds: List<Crowd>,
+) {
+  set_time_limit(120s)
+  flagged = edges_where(columns, (x, y) => crowds.any(crowd => crowd.has(columns, x, y)))
+  expect_colors_show(color, pixels, columns, curve, flagged)
+}
+
+test "clumps of marks don't add up to too much in the corners of a larger square" {
+  set_time_limit(120s)
+  (size, spacing) = (each(1, 3, 5, 8), each(5, 12, 16, 21, 28))
+  expect_colors_show(
+    0,
+    87,
+    80,
+    0,
+    edges_where(80, (x, y) => x % spacing < size and y % spacing < size),
+  )
+}
+
+test "a lone mark is drawn in full, on a screen of any size, and beside a crowd" {
+  (pixels, columns) = (each(4, 12, 44, 87, 160), each(8, 20, 40, 120))
+  (glass, face) = (Glass { area: screen, curve: 0 }, unlit_face(columns))
+  lone = Edge { cell: Cell { column: columns * 3 / 4, row: columns / 4 }, side: :right }
+  crowd = edges_where(columns, (x, _) => (lone.cell.column - x) * pixels > 12 * columns)
+  var marked = plain_screen(each(0, 0xb05038, 0xe7e7e7), pixels)
+  var wanted = copy marked
+  draw(edit marked, glass, face, crowd + [lone])
+
+  (from, to) = (glass.place_of(face, dash(lone).0), glass.place_of(face, dash(lone).1))
+  radius = max(0.92 * screen.size.x / F32(columns) / 28, 0.6 * wanted.pixel_size)
+  wanted.stroke(from, to, 2.2 * radius, shading.black)
+  wanted.stroke(from, to, radius, shading.white)
+  left = max(round_down((from.x - wanted.top_left.x) / wanted.pixel_size) - 3, 0)
+  for y, row in wanted.image.rows {
+    for x in left..row.size {
+      expect samples.is_same_light(row[x], marked.image.rows[y][x])
+    }
+  }
+}
+
+test "a crowded area looks marked all over" {
+  (color, columns) = (each(u32(0), 0xb05038, 0x949494, 0xe7e7e7), each(12, 20, 32, 48, 80, 200))
+  moved = moves(color, 87, columns, 40, edges_where(columns, (_, _) => true))
+  for top in [8, 24, 38] {
+    for left in [10, 35, 58] {
+      squares = moved.map(rows => rows[top..top + 16].flat_map(row => copy row[left..left + 16]))
+      expect squares.any(square => square.sum(move => move.abs()) >= 15 * square.size)
     }
   }
 }
