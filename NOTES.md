@@ -1,7 +1,7 @@
 # Notes
 
 ## Open questions
-- Should crowded marks be drawn another way? Where a pixel of the picture gets under about three of the image, the dashes on a dithered area run together into solid white, which hides the picture there. Today the cure is `--no-marks` or more `--pixels`.
+None.
 
 ## Rules that must always hold
 1. Each phosphor dot emits only its own color before glow is added.
@@ -14,6 +14,7 @@
 8. I can still see the dots wherever the image has room for them, which is six pixels or more to a group. Smaller dots may fade or merge.
 9. Saving the tower never replaces a file of mine that holds something other than a PPM image.
 10. Details are measured on the same light that the image is drawn from.
+11. I can still see my picture's colors under the marks. In any square of a screen that's at least 16 image pixels and 4 picture pixels across, they move the average red, green or blue by 50 at most, out of 255.
 
 ## Other rules
 - Contrast is a distance between colors, so red on an equally bright green has some. It's √(0.3 Δr² + 0.6 Δg² + 0.1 Δb²) of the sRGB values, in percent and rounded down.
@@ -21,6 +22,7 @@
 - A pixel's color on a set is measured after glow, from just far enough away for the dots to merge. So coarse dots cost contrast. A set's size and curve, the image's exposure and `--pixels` don't change what's flagged.
 - Two letters of the same color aren't a detail, and nor are diagonal neighbors.
 - The report lists the commonest pair of letters first. Pairs that tie are in the reading order of their first blurred detail, with the one to a pixel's right before the one below it.
+- A crowd of marks is faded until it moves the file's values by about 27 on average, counting darker and lighter alike. A mark within about ten image pixels of a crowd may fade with it.
 - Each row of the picture is one scan line. Smear, beam width and misalignment are measured in the picture's pixels.
 - A wide beam, misalignment and glow do carry light into nearby rows. Rule 2 is about the signal.
 - A row's glow doesn't depend on how far down the screen it falls. Along a row, each color's glow spreads from its own place in each group of dots, so a shifted row of triads shares its glow between two groups.
@@ -30,6 +32,7 @@
 - Each tier stands on a board, and a short set below the top tier stands on a crate. Nothing checks that the tower would balance.
 - Labels are in capitals, with ? for a character that the font lacks. The report has the name as typed.
 - Giving a set the same setting twice, or a letter two colors, is a mistake. A `color` line may replace a standard letter's color.
+- A comment that could be a row is pointed out only once every other line can be read, since its colors may come later.
 - If standard error is redirected to the plan, the run stops with no message, since that would land in the plan. Only a complaint about the command line itself still does.
 - An old image is replaced only once the new one is complete. What OUT holds is looked at just before that, so a mistake in the plan is reported first.
 - Standard output is written in place by any of its names, so `tvglow plan out >> out` adds to the file, as `-` does.

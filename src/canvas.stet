@@ -1,6 +1,6 @@
 // Paints smooth-edged shapes on an image, in the tower's units and not in pixels.
 import shading { Rgb, Vec2, saturate, vec2 }
-import ./image { Image, Rect, center_of, round_down, round_up }
+import ./image { Image, Rect, center_of, point, round_down, round_up }
 
 pub data Canvas { image: Image, top_left: Vec2, pixel_size: F32 }
 
@@ -16,10 +16,7 @@ pub fn Canvas.new(view: Rect, longer_side: Int) -> Canvas {
 // Repaints each pixel that touches the area. `shade` gets its place and its present color.
 pub fn Canvas.paint(edit self, area: Rect, shade: pure fn(Vec2, Rgb) -> Rgb) {
   (origin, pixel_size) = (@top_left, @pixel_size)
-  from = (area.top_left() - origin) / pixel_size
-  to = (area.bottom_right() - origin) / pixel_size
-  (left, right) = visible_span(from.x, to.x, @image.width())
-  (top, bottom) = visible_span(from.y, to.y, @image.height())
+  ((left, right), (top, bottom)) = @pixels_of(area)
   @image.rows[top..bottom].parallel_chunks(16, (first, edit rows) => {
     for y, edit row in rows {
       for x in left..right {
@@ -27,6 +24,27 @@ pub fn Canvas.paint(edit self, area: Rect, shade: pure fn(Vec2, Rgb) -> Rgb) {
       }
     }
   })
+}
+
+// Copies the pixels that touch an area.
+pub fn Canvas.crop(self, area: Rect) -> Image {
+  ((left, right), (top, bottom)) = @pixels_of(area)
+  Image.filled_by(right - left, bottom - top, (x, y) => @image.rows[top + y][left + x])
+}
+
+// Puts back pixels that were cropped from this area.
+pub fn Canvas.paste(edit self, area: Rect, cropped: Image) {
+  ((left, _), (top, bottom)) = @pixels_of(area)
+  @image.rows[top..bottom].parallel_each((y, edit row) => {
+    for x, light in cropped.rows[y] { row[left + x] = light }
+  })
+}
+
+// The columns and the rows that touch an area.
+fn Canvas.pixels_of(self, area: Rect) -> ((Int, Int), (Int, Int)) {
+  from = (area.top_left() - @top_left) / @pixel_size
+  to = (area.bottom_right() - @top_left) / @pixel_size
+  (visible_span(from.x, to.x, @image.width()), visible_span(from.y, to.y, @image.height()))
 }
 
 fn visible_span(from: F32, to: F32, size: Size) -> (Int, Int) {

@@ -1,15 +1,31 @@
 // Marks each blurred detail on its screen, with a dash on the boundary that was lost.
 import shading { Vec2, vec2 }
 import ./canvas { Canvas }
+import ./crowding
 import ./details { Edge }
 import ./glass { Glass }
-import ./image { point }
+import ./image { Rect, point, round_down }
 import ./tube { Face }
 
 pub fn draw(edit target: Canvas, glass: Glass, face: Face, flagged: [Edge]) {
+  if flagged.is_empty() { return }
   picture_pixel = face.raster.pixel_size * glass.area.size.x / face.light.size().x
   radius = max(picture_pixel / 28, 0.6 * target.pixel_size)
 
+  // The colors have to show in any square of 16 pixels of the image and 4 of the picture. Curved
+  // glass shrinks those 4, but never to 3.
+  min_side = max(16, round_down(3 * picture_pixel / target.pixel_size))
+
+  // On a tiny screen, a dash may reach past the glass.
+  reach = Rect { ..glass.area, size: glass.area.size + vec2(4, 4) * target.pixel_size }
+  clean = target.crop(reach)
+  draw_dashes(edit target, glass, face, flagged, radius)
+  var marked = target.crop(reach)
+  crowding.fade(edit marked, clean, glass.area.size / target.pixel_size, min_side)
+  target.paste(reach, marked)
+}
+
+fn draw_dashes(edit target: Canvas, glass: Glass, face: Face, flagged: [Edge], radius: F32) {
   // White on black shows on any color. The black goes first, so that it never hides another dash.
   for (width, color) in [(2.2 * radius, shading.black), (radius, shading.white)] {
     for edge in flagged {

@@ -205,8 +205,12 @@ test "clumps of marks don't add up to too much in the corners of a larger square
   )
 }
 
+fn full_radius(target: Canvas, columns: Int) -> F32 {
+  max(0.92 * screen.size.x / F32(columns) / 28, 0.6 * target.pixel_size)
+}
+
 test "a lone mark is drawn in full, on a screen of any size, and beside a crowd" {
-  (pixels, columns) = (each(4, 12, 44, 87, 160), each(8, 20, 40, 120))
+  (pixels, columns) = (each(4, 8, 12, 44, 87, 160), each(5, 8, 20, 40, 120))
   (glass, face) = (Glass { area: screen, curve: 0 }, unlit_face(columns))
   lone = Edge { cell: Cell { column: columns * 3 / 4, row: columns / 4 }, side: :right }
   crowd = edges_where(columns, (x, _) => (lone.cell.column - x) * pixels > 12 * columns)
@@ -215,7 +219,7 @@ test "a lone mark is drawn in full, on a screen of any size, and beside a crowd"
   draw(edit marked, glass, face, crowd + [lone])
 
   (from, to) = (glass.place_of(face, dash(lone).0), glass.place_of(face, dash(lone).1))
-  radius = max(0.92 * screen.size.x / F32(columns) / 28, 0.6 * wanted.pixel_size)
+  radius = full_radius(wanted, columns)
   wanted.stroke(from, to, 2.2 * radius, shading.black)
   wanted.stroke(from, to, radius, shading.white)
   left = max(round_down((from.x - wanted.top_left.x) / wanted.pixel_size) - 3, 0)
@@ -226,6 +230,29 @@ test "a lone mark is drawn in full, on a screen of any size, and beside a crowd"
   }
 }
 
+test "the four marks around a lone pixel aren't a crowd" (
+  color: u32,
+  pixels: Pixels,
+  columns: Columns,
+  place: u8,
+) {
+  (glass, face) = (Glass { area: screen, curve: 40 }, unlit_face(columns))
+  cell = Cell { column: 1 + Int(place) % (columns - 2), row: columns / 3 }
+  around = [
+    Edge { cell, side: :right },
+    Edge { cell, side: :below },
+    Edge { cell: Cell { ..cell, column: cell.column - 1 }, side: :right },
+    Edge { cell: Cell { ..cell, row: cell.row - 1 }, side: :below },
+  ]
+
+  var marked = plain_screen(color, pixels), wanted = plain_screen(color, pixels)
+  draw(edit marked, glass, face, around)
+  draw_dashes(edit wanted, glass, face, around, full_radius(wanted, columns))
+  for y, row in wanted.image.rows {
+    for x, light in row { expect samples.is_same_light(light, marked.image.rows[y][x]) }
+  }
+}
+
 test "a crowded area looks marked all over" {
   (color, columns) = (each(u32(0), 0xb05038, 0x949494, 0xe7e7e7), each(12, 20, 32, 48, 80, 200))
   moved = moves(color, 87, columns, 40, edges_where(columns, (_, _) => true))
@@ -233,6 +260,9 @@ test "a crowded area looks marked all over" {
     for left in [10, 35, 58] {
       squares = moved.map(rows => rows[top..top + 16].flat_map(row => copy row[left..left + 16]))
       expect squares.any(square => square.sum(move => move.abs()) >= 15 * square.size)
+
+      // It has a pattern, and isn't just paler: its lightest eighth stands out from its darkest.
+      expect squares.any(square => square.sorted()[224] - square.sorted()[31] >= 25)
     }
   }
 }

@@ -100,27 +100,32 @@ test "each set's screen shows its own face and marks, whole and uncovered" (
   set_time_limit(120s)
   whole = Plan { picture: art.picture(), tiers: tiers_of(drawn) }
   stacked = tower.stack(whole.tiers)
-  empty_room = room.draw(stacked, pixels)
   made = make(whole, min_contrast, pixels, has_marks).image
+
+  // Each screen is compared just after it's drawn here, when nothing can have covered it. It needs
+  // its surroundings, since marks that spill onto them count toward a crowd.
+  var so_far = room.draw(stacked, pixels)
+  cabinet.draw_aerial(edit so_far, stacked.sets[0])
   for at, set in whole.tiers.flat_map(tier => tier) {
     screen = Glass { area: cabinet.glass_of(stacked.sets[at]).area, curve: set.curve }
     expect screen.area.size == vec2(16, 12) * F32(set.diagonal)
     for corner in [screen.area.top_left(), screen.area.bottom_right()] {
-      pixel = (corner - empty_room.top_left) / empty_room.pixel_size
+      pixel = (corner - so_far.top_left) / so_far.pixel_size
       expect 0 < pixel.x < made.size().x and 0 < pixel.y < made.size().y
     }
 
     Showing { face, seen } = tube.show(whole.picture, set)
-    var alone = copy empty_room
-    screen.draw(edit alone, face)
+    cabinet.draw(edit so_far, stacked.sets[at], face.light.mean())
+    label.draw(edit so_far, cabinet.label_area(stacked.sets[at]), "{at + 1}. {set.name}")
+    screen.draw(edit so_far, face)
     if has_marks {
-      marks.draw(edit alone, screen, face, details.flag(whole.picture, seen, min_contrast))
+      marks.draw(edit so_far, screen, face, details.flag(whole.picture, seen, min_contrast))
     }
 
-    for y, row in alone.image.rows {
+    for y, row in so_far.image.rows {
       for x, light in row {
-        depth = screen.depth(alone.top_left + center_of(x, y) * alone.pixel_size)
-        if depth > alone.pixel_size { expect is_same_light(made.rows[y][x], light) }
+        depth = screen.depth(so_far.top_left + center_of(x, y) * so_far.pixel_size)
+        if depth > so_far.pixel_size { expect is_same_light(made.rows[y][x], light) }
       }
     }
   }
