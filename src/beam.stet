@@ -3,6 +3,7 @@
 import colors { Color }
 import shading { Vec2, vec2 }
 import ./image { round_down, round_up }
+import ./levels
 import ./signal { Line, blanking, samples_per_pixel }
 import ./television { BeamWidth, Misalignment }
 
@@ -67,8 +68,6 @@ fn brightness_at(line: Line, gun: Primary, x: F32) -> F32 {
   shading.mix(gun.brightness(line[before]), gun.brightness(line[before + 1]), shading.fract(place))
 }
 
-const gamma_curve: List<F32> = List.filled_by(256, n => F32(colors.srgb_to_linear(F64(n) / 255)))
-
 fn Primary.brightness(self, drive: Color) -> F32 {
   level = match self {
     :red => drive.red()
@@ -76,5 +75,5 @@ fn Primary.brightness(self, drive: Color) -> F32 {
     :blue => drive.blue()
   }
 
-  gamma_curve[Int(level)]
+  levels.to_light(level)
 }

@@ -26,7 +26,8 @@ test "a brighter scan line is thicker" (beam_width: BeamWidth) {
 test "every beam widens with every step of brightness" {
   for width in 10..=300 {
     for level in 1..256 {
-      expect spot_radius(width, gamma_curve[level]) > spot_radius(width, gamma_curve[level - 1])
+      expect spot_radius(width, levels.to_light(level))
+        > spot_radius(width, levels.to_light(level - 1))
     }
   }
 }
@@ -42,7 +43,7 @@ test "a beam's width moves its light, and doesn't change how much there is" (
   gray: u8,
 ) {
   sweep = sweep_of(List.filled(15, "ggg"), beam_width, gray)
-  expect sweep.power(:red, vec2(1.5, 7.3), 1).is_near(gamma_curve[Int(gray)], 0.001)
+  expect sweep.power(:red, vec2(1.5, 7.3), 1).is_near(levels.to_light(Int(gray)), 0.001)
 }
 
 test "a thin beam leaves dark gaps between rows, and a wide one fills them" {

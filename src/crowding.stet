@@ -3,8 +3,9 @@
 // A pixel's *ink* is how far the marks move its red, its green and its blue in the file, up or
 // down, out of 255. Lengths are in pixels of the image.
 import parallel
-import shading { Rgb, Rgba, Vec2, rgb }
-import ./image { Image }
+import shading { Rgb, Vec2 }
+import ./image { Image, round_down }
+import ./levels
 import ./window
 
 // No square of `min_side` or more may have more ink than this on average.
@@ -80,7 +81,7 @@ fn mean_ink(marked: Image, clean: Image, side: Int) -> Image {
       for x, light in marked.rows[y] {
         under = clean.rows[y][x]
         if light == under { continue }
-        means[x / side] += (levels(light) - levels(under)).map(F32.abs) / F32(side * side)
+        means[x / side] += (levels_of(light) - levels_of(under)).map(F32.abs) / F32(side * side)
       }
     }
 
@@ -156,13 +157,9 @@ fn strengths_for(ink: Image, offset: F32, count: F32, allowed: F32) -> Strengths
 
 // This rounds toward `under`, so that rounding adds no ink.
 fn faded(light: Rgb, under: Rgb, strength: F32) -> Rgb {
-  start = levels(under)
-  moved = start + ((levels(light) - start) * strength).map(F32.trunc)
-  Rgba.from_packed((moved / 255).opaque().to_bytes()).rgb()
+  start = levels_of(under)
+  moved = start + ((levels_of(light) - start) * strength).map(F32.trunc)
+  moved.map(level => levels.to_light(round_down(level)))
 }
 
-// Red, green and blue as the file has them.
-fn levels(light: Rgb) -> Rgb {
-  color = image.to_color(light)
-  rgb(F32(color.red()), F32(color.green()), F32(color.blue()))
-}
+fn levels_of(light: Rgb) -> Rgb { light.map(part => F32(levels.from_light(part))) }
