@@ -6,7 +6,7 @@ None.
 ## Rules that must always hold
 1. Each phosphor dot emits only its own color before glow is added.
 2. Signal smear travels along a row, and never wraps into the next.
-3. A detail is flagged only when it differed from its neighbor originally and falls below the chosen contrast afterward. Every such detail is flagged.
+3. A detail is flagged only when it differed from its neighbor originally and falls below the chosen contrast afterward. Every such detail is flagged, unless one `blend` line has both its letters.
 4. The beam widens with brightness.
 5. Every set that I describe is in the tower and shows my whole picture, and no set covers another.
 6. A mistake in my plan is pointed out and never guessed at, and a run never overwrites my plan.
@@ -15,6 +15,8 @@ None.
 9. Saving the tower never replaces a file of mine that holds something other than a PPM image.
 10. Details are measured on the same light that the image is drawn from.
 11. I can still see my picture's colors under the marks. In any square of a screen that's at least 16 image pixels and 4 picture pixels across, they move the average red, green or blue by 50 at most, out of 255.
+12. The count given for a trial is exactly what I get for that part when I type that setting into that set and run again.
+13. Neither `blend` nor `keep` changes the light. With `--no-marks` the image is the same with or without them, and `keep` lines change no mark and no set's section.
 
 ## Other rules
 - Contrast is a distance between colors, so red on an equally bright green has some. It's √(0.3 Δr² + 0.6 Δg² + 0.1 Δb²) of the sRGB values, in percent and rounded down.
@@ -33,6 +35,11 @@ None.
 - Labels are in capitals, with ? for a character that the font lacks. The report has the name as typed.
 - Giving a set the same setting twice, or a letter two colors, is a mistake. A `color` line may replace a standard letter's color.
 - A comment that could be a row is pointed out only once every other line can be read, since its colors may come later.
+- A `blend` line may name a standard letter, a letter that the picture doesn't use, or a pair that another line has.
+- A range is written in plain digits, so `+3` is malformed. Parts' names that differ only in their spacing are the same, and those that differ in case aren't.
+- What depends on the whole plan is checked once every line can be read: first the picture and the comments below it, then that the letters of `blend` lines have colors, and then each part's place and details.
+- Each part gets its own best trial, which may blur more of another part. A trial stands in place of the set's own line for that setting.
+- With parts, even twenty, a run takes at most ten times as long as without.
 - If standard error is redirected to the plan, the run stops with no message, since that would land in the plan. Only a complaint about the command line itself still does.
 - An old image is replaced only once the new one is complete. What OUT holds is looked at just before that, so a mistake in the plan is reported first.
 - Standard output is written in place by any of its names, so `tvglow plan out >> out` adds to the file, as `-` does.
