@@ -89,28 +89,72 @@ fn differs(picture: Picture, edge: Edge) -> Bool {
   picture.at(edge.cell).color != picture.at(edge.neighbor()).color
 }
 
-// Lists the details whose contrast, in the colors that are `seen`, is below the chosen one.
-pub fn flag(picture: Picture, seen: [List<Color>], min_contrast: Percent) -> List<Edge> {
-  claim every edge: Edge {
-    result.has(edge) == (is_detail(picture, edge) and edge.contrast_in(seen) < min_contrast)
+// For each letter, the numbers of the plan's `blend` lines that name it.
+pub type Blends = Map<Char, Set<Int>>
+
+// The edge is a detail, and no one `blend` line has both its letters.
+pub spec fn is_checked(picture: Picture, blends: Blends, edge: Edge) -> Bool {
+  (x, y) = (edge.cell.column, edge.cell.row)
+  (next_x, next_y) = if edge.side == :right { (x + 1, y) } else { (x, y + 1) }
+  is_detail(picture, edge)
+    and not share_a_line(blends, picture.rows[y][x].letter, picture.rows[next_y][next_x].letter)
+}
+
+spec fn share_a_line(blends: Blends, a: Char, b: Char) -> Bool {
+  blends.get(a) is some(lines)
+    and blends.get(b) is some(others)
+    and any line in lines { others.has(line) }
+}
+
+// Lists the details that aren't left to blend, in reading order.
+pub fn find_checked(picture: Picture, blends: Blends) -> List<Edge> {
+  claim every edge: Edge { result.has(edge) == is_checked(picture, blends, edge) }
+  claim has_no_repeats(result)
+
+  var edges = find(picture)
+  if not blends.is_empty() {
+    edges.retain(edge => not is_left_to_blend(picture, blends, edge))
   }
 
-  // A detail that has vanished altogether is never missed.
+  edges
+}
+
+fn is_left_to_blend(picture: Picture, blends: Blends, edge: Edge) -> Bool {
+  lines = blends.get(picture.at(edge.cell).letter) else return false
+  others = blends.get(picture.at(edge.neighbor()).letter) else return false
+  lines.has_any(others)
+}
+
+// Lists the checked details whose contrast, in the colors that are `seen`, is below the chosen one.
+pub fn flag(
+  picture: Picture,
+  blends: Blends,
+  seen: [List<Color>],
+  min_contrast: Percent,
+) -> List<Edge> {
   claim every edge: Edge {
-    if is_detail(picture, edge) and min_contrast > 0 and has_vanished(edge, seen) {
+    result.has(edge)
+      == (is_checked(picture, blends, edge) and edge.contrast_in(seen) < min_contrast)
+  }
+
+  // A detail that has vanished altogether is never missed, unless it's meant to blend.
+  claim every edge: Edge {
+    if is_checked(picture, blends, edge) and min_contrast > 0 and has_vanished(edge, seen) {
       result.has(edge)
     }
   }
 
   // The same rule in terms of the formula, with none of the helpers that the code uses.
   claim every edge: Edge {
-    if is_detail(picture, edge) { result.has(edge) != stands_out(edge, seen, min_contrast) }
+    if is_checked(picture, blends, edge) {
+      result.has(edge) != stands_out(edge, seen, min_contrast)
+    }
   }
 
   // The report counts these, so none may be listed twice.
   claim has_no_repeats(result)
 
-  find(picture).filter(edge => edge.contrast_in(seen) < min_contrast)
+  find_checked(picture, blends).filter(edge => edge.contrast_in(seen) < min_contrast)
 }
 
 spec fn has_vanished(edge: Edge, seen: [List<Color>]) -> Bool {

@@ -20,8 +20,8 @@ test "two letters of one color aren't a detail" { expect find(picture.parse([".K
 
 test "a detail at exactly the chosen contrast is kept" {
   art = picture.parse([".W"])
-  expect flag(art, [[gray(100), gray(151)]], 20).size == 0
-  expect flag(art, [[gray(100), gray(150)]], 20).size == 1
+  expect flag(art, Map(), [[gray(100), gray(151)]], 20).size == 0
+  expect flag(art, Map(), [[gray(100), gray(150)]], 20).size == 1
 }
 
 const crisp = Television { name: "A", sharpness: 100, dot_groups: 60, glow: 0 }
@@ -30,7 +30,7 @@ fn level_bars() -> Picture { picture.parse("WWWWWWWW\n........\n".repeat(8).line
 
 fn percent_flagged(art: Picture, set: Television) -> Int {
   seen = tube.show(art, set).seen
-  100 * flag(art, seen, 20).size / find(art).size
+  100 * flag(art, Map(), seen, 20).size / find(art).size
 }
 
 test "a crisp set keeps every detail" {

@@ -48,11 +48,7 @@ pub fn parse(lines: [Str], palette: Palette = standard_palette) -> Picture {
 
     var pixels = List<Pixel>()
     for letter in letters.chars {
-      color = palette.get(letter) else fail BadRow {
-        row,
-        message: "{letter} has no color: add a line like `color {letter} tan`",
-      }
-
+      color = palette.get(letter) else fail BadRow { row, message: no_color_message(letter) }
       pixels.push(Pixel { letter, color })
     }
 
@@ -67,6 +63,10 @@ pub fn parse(lines: [Str], palette: Palette = standard_palette) -> Picture {
   }
 
   Picture { rows }
+}
+
+pub fn no_color_message(letter: Char) -> Text {
+  "{letter} has no color: add a line like `color {letter} tan`"
 }
 
 fn indentation(line: Str) -> Str { line[..line.size - line.trim_start().size] }

@@ -1,10 +1,12 @@
-// Reads the artist's plan: one picture, its colors, and the sets of the tower.
+// Reads the artist's plan: one picture, its colors, what's meant to blend, and the sets of the
+// tower.
 import colors
+import ./details { Blends }
 import ./picture { Palette, Picture }
 import ./television { Cabinet, Misalignment, Pattern, Television, Tier, max_misalignment }
 
 // The tiers run from the top of the tower to the floor.
-pub data Plan { picture: Picture, tiers: List<Tier> } where tiers.size > 0
+pub data Plan { picture: Picture, tiers: List<Tier>, blends: Blends = Map() } where tiers.size > 0
 
 // `line` counts from 1, and is none if the mistake is that something is missing.
 pub data Mistake { line: Int?, message: Text }
@@ -21,6 +23,7 @@ type Draft {
   is_in_picture: Bool = false,
   comments_below: List<Comment> = [],  // Those below the picture.
   palette: Palette = Map(),
+  blends: Blends = Map(),
   tiers: List<List<Television>> = [],
   settings_given: Set<Text> = Set(),  // For the latest set.
 }
@@ -67,6 +70,7 @@ fn Draft.read_line(edit self, typed: Str, line_number: Int) {
   match words[0] {
     "picture" => @start_picture(values, line_number)
     "color" => @add_color(values)
+    "blend" => @add_blend(values, line_number)
     "set" => {
       @tiers.push([])
       @add_set(values.join(" "))
@@ -105,6 +109,18 @@ fn Draft.add_color(edit self, values: [Str]) {
   @palette[letter] = color
 }
 
+fn Draft.add_blend(edit self, values: [Str], line_number: Int) {
+  if values.size < 2 or values.any(word => word.char_count() != 1) {
+    fail BadLine { message: "expected two or more single letters, as in `blend a b c`" }
+  }
+
+  for word in values {
+    edit lines = @blends.get_or_insert(word.char_list()[0], Set())
+    if lines.has(line_number) { fail BadLine { message: "{word} is on this line twice" } }
+    lines.add(line_number)
+  }
+}
+
 fn Draft.add_set(edit self, name: Str) {
   if name.is_empty() { fail BadLine { message: "a set needs a name" } }
   edit tier = @tiers.last() else fail BadLine { message: "there's no set to stand beside yet" }
@@ -117,7 +133,7 @@ type Setting = sharpness | beam | dots | misalignment | curve | glow | size | ca
 fn Draft.change_setting(edit self, word: Str, values: [Str]) {
   setting = Setting.from_name(word) else {
     known = Setting.all.map(each => each.name).join(", ")
-    fail BadLine { message: "`{word}` isn't one of picture, color, set, beside, {known}" }
+    fail BadLine { message: "`{word}` isn't one of picture, color, blend, set, beside, {known}" }
   }
 
   edit tier = @tiers.last() else fail BadLine { message: "{word} belongs below a `set NAME` line" }
@@ -194,11 +210,17 @@ fn Draft.finish(self) -> Plan {
     }
   }
 
+  for letter, lines in @blends {
+    if not palette.has(letter) {
+      fail Mistake { line: lines.keys()[0], message: picture.no_color_message(letter) }
+    }
+  }
+
   if @tiers.is_empty() {
     fail Mistake { line: none, message: "there's no `set NAME` line" }
   }
 
-  Plan { picture: art, tiers: @tiers.map(tier => Tier(tier)) }
+  Plan { picture: art, tiers: @tiers.map(tier => Tier(tier)), blends: @blends }
 }
 
 fn could_be_row(line: Str, first_row: Str, palette: Palette) -> Bool {

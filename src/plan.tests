@@ -4,6 +4,7 @@ import ./samples { AnyPicture, AnyTiers, tiers_of }
 const full_plan = """
   # Colors may come before the picture, or after it.
   color o rgb(255, 128, 0)
+  blend o # W
   picture
     #o
     R.
@@ -13,6 +14,7 @@ const full_plan = """
   set Grandma's  console
     sharpness 35
     beam 120
+    blend R o
     dots triads 48
     misalignment -0.5 .25
     curve 100
@@ -41,6 +43,8 @@ test "every part of a plan is read" {
 
   spare = Television { name: "Spare", pattern: :stripes }
   expect plan.tiers == [[console, spare], [Television { name: "Base" }]]
+  expect plan.blends.map((letter, lines) => (letter, lines.keys()))
+    == [('o', [3, 13]), ('#', [3]), ('W', [3]), ('R', [13])]
   expect plan.picture.at(Cell { column: 0, row: 0 }).color == colors.rgb(0x12, 0x34, 0x56)
   expect plan.picture.at(Cell { column: 1, row: 0 }).color == colors.rgb(255, 128, 0)
   expect plan.picture.at(Cell { column: 0, row: 1 }).color == colors.rgb(128, 0, 0)
@@ -88,6 +92,12 @@ test "a mistake is named, with its line" {
     ("color a reddish", "5: `reddish` isn't a color"),
     ("color a transparent", "5: a tube can't show a transparent color"),
     ("color a red\ncolor a blue", "6: a was already given a color"),
+    ("blend", "5: expected two or more single letters"),
+    ("blend W", "5: expected two or more single letters"),
+    ("blend W R GB", "5: expected two or more single letters"),
+    ("blend W R W", "5: W is on this line twice"),
+    ("blend W q\ncolor q tan\nblend W z\nblend y z", "7: z has no color"),
+    ("blend W █\nblend █ W\ncolor █ tan", "none"),
   )
 
   expect mistake_after_set(lines).starts_with(expected)

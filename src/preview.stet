@@ -8,7 +8,6 @@ import ./plan { Plan }
 import ./report
 import ./room
 import ./television { Percent, Television }
-import ./picture { Picture }
 import ./tower
 import ./tube { Showing }
 
@@ -20,10 +19,10 @@ pub fn Preview.report(self) -> Text { @heading + @sections.join("") }
 pub fn make(plan: Plan, min_contrast: Percent, longer_side: Int, has_marks: Bool) -> Preview {
   // Neither the image's size, nor the marks, nor any other set has a part in a set's section.
   spec sets = plan.tiers.flat_map(tier => tier)
-  claim result.heading == report.heading(plan.picture, min_contrast)
+  claim result.heading == report.heading(plan.picture, plan.blends, min_contrast)
   claim result.sections.size == sets.size
   claim every at, set in sets {
-    result.sections[at] == section_for(plan.picture, set, at + 1, min_contrast)
+    result.sections[at] == section_for(plan, set, at + 1, min_contrast)
   }
 
   stacked = tower.stack(plan.tiers)
@@ -35,12 +34,12 @@ pub fn make(plan: Plan, min_contrast: Percent, longer_side: Int, has_marks: Bool
   for index, placed in stacked.sets {
     invariant sections.size == index
     invariant every at in 0..index {
-      sections[at] == section_for(plan.picture, stacked.sets[at].set, at + 1, min_contrast)
+      sections[at] == section_for(plan, stacked.sets[at].set, at + 1, min_contrast)
     }
 
     set = placed.set
     Showing { face, seen } = tube.show(plan.picture, set)
-    flagged = details.flag(plan.picture, seen, min_contrast)
+    flagged = details.flag(plan.picture, plan.blends, seen, min_contrast)
     title = "{index + 1}. {set.name}"
     sections.push(report.section(title, plan.picture, seen, flagged))
 
@@ -51,11 +50,13 @@ pub fn make(plan: Plan, min_contrast: Percent, longer_side: Int, has_marks: Bool
     if has_marks { marks.draw(edit canvas, glass, face, flagged) }
   }
 
-  Preview { image: canvas.image, heading: report.heading(plan.picture, min_contrast), sections }
+  heading = report.heading(plan.picture, plan.blends, min_contrast)
+  Preview { image: canvas.image, heading, sections }
 }
 
 // What the report has to say of one set. This is for the claim on `make`, which mustn't call it.
-fn section_for(picture: Picture, set: Television, number: Int, min_contrast: Percent) -> Text {
-  seen = tube.show(picture, set).seen
-  report.section("{number}. {set.name}", picture, seen, details.flag(picture, seen, min_contrast))
+fn section_for(plan: Plan, set: Television, number: Int, min_contrast: Percent) -> Text {
+  seen = tube.show(plan.picture, set).seen
+  flagged = details.flag(plan.picture, plan.blends, seen, min_contrast)
+  report.section("{number}. {set.name}", plan.picture, seen, flagged)
 }

@@ -5,7 +5,7 @@ import ./glass { Glass }
 import ./image { Rect, center_of }
 import ./picture
 import ./report_model
-import ./samples { AnyPicture, AnySet, AnyTiers, is_same_light, tiers_of }
+import ./samples { AnyBlends, AnyPicture, AnySet, AnyTiers, is_same_light, tiers_of }
 import ./television { Television, Tier }
 
 test "a mark lands on the lost boundary, and only on the set that lost it" {
@@ -53,14 +53,16 @@ test "any set shows any shape of picture in real light" (drawn: AnySet, shape: (
 test "the report tells what's seen on each set, in the plan's order" (
   art: AnyPicture,
   drawn: AnyTiers,
+  meant: AnyBlends,
   min_contrast: Percent,
 ) {
   set_time_limit(120s)
-  whole = Plan { picture: art.picture(), tiers: tiers_of(drawn) }
-  var expected = report_model.heading(whole.picture, min_contrast)
+  whole = Plan { picture: art.picture(), tiers: tiers_of(drawn), blends: meant.blends() }
+  var expected = report_model.heading(whole.picture, meant.lines(), min_contrast)
   for at, set in whole.tiers.flat_map(tier => tier) {
     seen = tube.show(whole.picture, set).seen
-    expected.add(report_model.section("{at + 1}. {set.name}", whole.picture, seen, min_contrast))
+    title = "{at + 1}. {set.name}"
+    expected.add(report_model.section(title, whole.picture, meant.lines(), seen, min_contrast))
   }
 
   expect make(whole, min_contrast, 20, has_marks: false).report() == expected
@@ -93,12 +95,13 @@ test "size, curve, cabinet, marks and the image's size leave the report alone" (
 test "each set's screen shows its own face and marks, whole and uncovered" (
   art: AnyPicture,
   drawn: AnyTiers,
+  meant: AnyBlends,
   pixels: Pixels,
   min_contrast: Percent,
   has_marks: Bool,
 ) {
   set_time_limit(120s)
-  whole = Plan { picture: art.picture(), tiers: tiers_of(drawn) }
+  whole = Plan { picture: art.picture(), tiers: tiers_of(drawn), blends: meant.blends() }
   stacked = tower.stack(whole.tiers)
   made = make(whole, min_contrast, pixels, has_marks).image
 
@@ -119,7 +122,8 @@ test "each set's screen shows its own face and marks, whole and uncovered" (
     label.draw(edit so_far, cabinet.label_area(stacked.sets[at]), "{at + 1}. {set.name}")
     screen.draw(edit so_far, face)
     if has_marks {
-      marks.draw(edit so_far, screen, face, details.flag(whole.picture, seen, min_contrast))
+      flagged = details.flag(whole.picture, whole.blends, seen, min_contrast)
+      marks.draw(edit so_far, screen, face, flagged)
     }
 
     for y, row in so_far.image.rows {
@@ -304,4 +308,46 @@ test "dithered brick stays brick red under its marks" {
   expect (middle.sum(color => Int(color.red())) / middle.size - 176).abs() < 50
   expect (middle.sum(color => Int(color.green())) / middle.size - 86).abs() < 50
   expect (middle.sum(color => Int(color.blue())) / middle.size - 64).abs() < 50
+}
+
+fn report_of(typed: Str, min_contrast: Percent) -> Text {
+  make(plan.parse(typed), min_contrast, 100, has_marks: true).report()
+}
+
+test "blend lines don't chain, and go by letter and not by color" {
+  typed = """
+    color a #b05038
+    color b #a04430
+    color c #903828
+    color d #b05038
+    blend a b
+    blend c b
+    picture
+    ababcbcb
+    babcacbc
+    dbabcbcb
+
+    set Hall
+    dots stripes 30
+    """
+  expect report_of(typed, 10) == """
+    The picture is 8 by 3, with 37 details (neighbors that differ).
+    A detail is blurred if its contrast on a set is below 10.
+    Left to blend: 31 details.
+
+    1. Hall: blurs 6 details
+      a and c in 4 places: contrast 10 as typed, 4 at worst
+      b and d in 2 places: contrast 5 as typed, 2 at worst
+      row 1 |    c   |
+      row 2 |b  cac  |
+      row 3 |db  c   |
+
+    """
+}
+
+test "brick that's left to blend has no marks, and its light is as it was" {
+  brick = "{dithered_brick(32, 24)}set Brick\ndots slots 20\n"
+  made = make(plan.parse("{brick}blend a c"), 10, 100, has_marks: true)
+  expect made.image == make(plan.parse(brick), 10, 100, has_marks: false).image
+  expect made.report().ends_with("Left to blend: 1,480 details.\n\n1. Brick: keeps every detail\n")
 }

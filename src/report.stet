@@ -1,16 +1,23 @@
 // Says in words which details each set blurs together.
 import colors { Color }
-import ./details { Edge }
+import ./details { Blends, Edge }
 import ./picture { Cell, Picture }
 import ./television { Percent }
 
-pub fn heading(picture: Picture, min_contrast: Percent) -> Text {
-  count = details.find(picture).size.with_noun("detail", "details")
-  """
+pub fn heading(picture: Picture, blends: Blends, min_contrast: Percent) -> Text {
+  total = details.find(picture).size
+  count = total.with_noun("detail", "details")
+  var text = """
     The picture is {picture.width()} by {picture.height()}, with {count} (neighbors that differ).
     A detail is blurred if its contrast on a set is below {min_contrast}.
 
     """
+  if not blends.is_empty() {
+    blended = total - details.find_checked(picture, blends).size
+    text.add("Left to blend: {blended.with_noun("detail", "details")}.\n")
+  }
+
+  text
 }
 
 pub fn section(title: Str, picture: Picture, seen: [List<Color>], flagged: [Edge]) -> Text {

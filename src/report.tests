@@ -1,6 +1,6 @@
 import random
 import ./report_model
-import ./samples { AnyPicture }
+import ./samples { AnyBlends, AnyPicture }
 
 test "contrast follows its formula" (a: (u8, u8, u8), b: (u8, u8, u8)) {
   (one, other) = (colors.rgb(a.0, a.1, a.2), colors.rgb(b.0, b.1, b.2))
@@ -9,6 +9,7 @@ test "contrast follows its formula" (a: (u8, u8, u8), b: (u8, u8, u8)) {
 
 test "the report agrees with a plain model, whatever is seen" (
   drawn: AnyPicture,
+  meant: AnyBlends,
   seed: u64,
   min_contrast: Percent,
 ) {
@@ -18,9 +19,10 @@ test "the report agrees with a plain model, whatever is seen" (
     colors.rgb(u8(51 * rng.below(6)), u8(51 * rng.below(6)), u8(51 * rng.below(6)))
   }))
 
-  expect heading(art, min_contrast) == report_model.heading(art, min_contrast)
-  expect section("A", art, seen, details.flag(art, seen, min_contrast))
-    == report_model.section("A", art, seen, min_contrast)
+  expect heading(art, meant.blends(), min_contrast)
+    == report_model.heading(art, meant.lines(), min_contrast)
+  expect section("A", art, seen, details.flag(art, meant.blends(), seen, min_contrast))
+    == report_model.section("A", art, meant.lines(), seen, min_contrast)
 }
 
 // Each digit of `grays` is what's seen for a pixel, in steps of a little over 10 in contrast.
@@ -30,7 +32,7 @@ fn lines_for(art: Picture, grays: [Str], min_contrast: Percent) -> Text {
     colors.rgb(level, level, level)
   }))
 
-  section("A", art, seen, details.flag(art, seen, min_contrast)).trim()
+  section("A", art, seen, details.flag(art, Map(), seen, min_contrast)).trim()
 }
 
 test "the commonest pair comes first, and counts its letters either way round" {

@@ -38,19 +38,35 @@ fn all_details(art: Picture, seen: [List<Color>]) -> List<Detail> {
   found
 }
 
+fn Detail.is_blended(self, blend_lines: [List<Char>]) -> Bool {
+  blend_lines.any(line => @letters.all(letter => line.has(letter)))
+}
+
 fn counted(count: Int, noun: Str) -> Text {
   if count == 1 { "1 {noun}" } else { "{count} {noun}s" }
 }
 
-pub fn heading(art: Picture, min_contrast: Int) -> Text {
-  count = all_details(art, art.rows.map(row => row.map(pixel => pixel.color))).size
+pub fn heading(art: Picture, blend_lines: [List<Char>], min_contrast: Int) -> Text {
+  all = all_details(art, art.rows.map(row => row.map(pixel => pixel.color)))
+  blended = all.count(detail => detail.is_blended(blend_lines))
   "The picture is {art.rows[0].size} by {art.rows.size}, "
-    + "with {counted(count, "detail")} (neighbors that differ).\n"
+    + "with {counted(all.size, "detail")} (neighbors that differ).\n"
     + "A detail is blurred if its contrast on a set is below {min_contrast}.\n"
+    + if blend_lines.is_empty() { "" } else { "Left to blend: {counted(blended, "detail")}.\n" }
 }
 
-pub fn section(title: Str, art: Picture, seen: [List<Color>], min_contrast: Int) -> Text {
-  lost = all_details(art, seen).filter(detail => detail.shown < min_contrast)
+fn checked_details(art: Picture, blend_lines: [List<Char>], seen: [List<Color>]) -> List<Detail> {
+  all_details(art, seen).filter(detail => not detail.is_blended(blend_lines))
+}
+
+pub fn section(
+  title: Str,
+  art: Picture,
+  blend_lines: [List<Char>],
+  seen: [List<Color>],
+  min_contrast: Int,
+) -> Text {
+  lost = checked_details(art, blend_lines, seen).filter(detail => detail.shown < min_contrast)
   verdict = if lost == [] { "keeps every detail" } else { "blurs {counted(lost.size, "detail")}" }
   "\n{title}: {verdict}\n{pair_lines(lost)}{row_lines(art, lost)}"
 }

@@ -1,6 +1,7 @@
 // Pictures and sets for tests to draw, which are small enough to be shown quickly.
 import random
 import shading { Rgb }
+import ./details { Blends }
 import ./picture { Picture }
 import ./television { Misalignment, Television, Tier }
 
@@ -38,6 +39,28 @@ pub fn AnyPicture.rows(self) -> List<Text> {
 
 pub fn AnyPicture.picture(self) -> Picture { picture_of(@rows()) }
 pub fn picture_of(rows: [Text]) -> Picture { picture.parse(rows.map(row => row[..])) }
+
+type LineCount = Int where 0 <= it <= 3
+
+pub data AnyBlends { line_count: LineCount, seed: u16 }
+
+// The letters of each `blend` line.
+pub fn AnyBlends.lines(self) -> List<List<Char>> {
+  var rng = random.new(u64(@seed)), shuffled = letters[..6].char_list()
+  List.filled_by(@line_count, _ => {
+    rng.shuffle(edit shuffled)
+    copy shuffled[..2 + rng.below(3)]
+  })
+}
+
+pub fn AnyBlends.blends(self) -> Blends {
+  var blends: Blends = Map()
+  for number, line in @lines() {
+    for letter in line { blends.get_or_insert(letter, Set()).add(number) }
+  }
+
+  blends
+}
 
 // Allows for the rounding of sums that are added up in another order.
 pub fn is_same_light(a: Rgb, b: Rgb) -> Bool {
