@@ -238,3 +238,18 @@ test "a comment that could be a row exits with 1, and other comments are skipped
     expect holds_whole_image("tower.ppm", 400)
   })
 }
+
+test "a mistake in a blend or keep line exits with 1, and names that line" with scenarios {
+  (typed, line) = each(
+    ("picture\nW.W.\n.W.W\n\nkeep 1-2 1-4 All\nkeep 1-4 1-2 Turned\nset Hall\n", 6),
+    ("blend R Y\npicture\nW.W.RY\n.W.WYR\n\nkeep 1-2 1-2 Dither\nset Hall\nblend W .\n", 6),
+    ("blend W q\ncolor q tan\nblend W z\npicture\nWq\n\nset Hall\n", 3),
+  )
+
+  with_tool(() => {
+    write_file("plan.txt", typed)
+    ran = run_command("plan.txt tower.ppm")
+    expect ran.exit_code == 1 and ran.stdout == "" and ran.stderr.contains("line {line}:")
+    expect read_file_bytes("tower.ppm") is none
+  })
+}

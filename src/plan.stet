@@ -1,12 +1,17 @@
-// Reads the artist's plan: one picture, its colors, what's meant to blend, and the sets of the
-// tower.
+// Reads the artist's plan: one picture, its colors, what to blend and to keep, and the sets.
 import colors
 import ./details { Blends }
+import ./parts { Part, Span }
 import ./picture { Palette, Picture }
 import ./television { Cabinet, Misalignment, Pattern, Television, Tier, max_misalignment }
 
 // The tiers run from the top of the tower to the floor.
-pub data Plan { picture: Picture, tiers: List<Tier>, blends: Blends = Map() } where tiers.size > 0
+pub data Plan {
+  picture: Picture,
+  tiers: List<Tier>,
+  blends: Blends = Map(),
+  parts: List<Part> = [],
+} where tiers.size > 0
 
 // `line` counts from 1, and is none if the mistake is that something is missing.
 pub data Mistake { line: Int?, message: Text }
@@ -15,6 +20,7 @@ pub data Mistake { line: Int?, message: Text }
 type BadLine { message: Text }
 
 type Comment { line: Int, text: Text }
+type KeepLine { line: Int, part: Part }
 
 // What has been read so far. The picture stays as text, since its colors may come after it.
 type Draft {
@@ -24,6 +30,7 @@ type Draft {
   comments_below: List<Comment> = [],  // Those below the picture.
   palette: Palette = Map(),
   blends: Blends = Map(),
+  keeps: Map<Text, KeepLine> = Map(),  // By the part's name.
   tiers: List<List<Television>> = [],
   settings_given: Set<Text> = Set(),  // For the latest set.
 }
@@ -71,6 +78,7 @@ fn Draft.read_line(edit self, typed: Str, line_number: Int) {
     "picture" => @start_picture(values, line_number)
     "color" => @add_color(values)
     "blend" => @add_blend(values, line_number)
+    "keep" => @add_part(values, line_number)
     "set" => {
       @tiers.push([])
       @add_set(values.join(" "))
@@ -121,6 +129,31 @@ fn Draft.add_blend(edit self, values: [Str], line_number: Int) {
   }
 }
 
+fn Draft.add_part(edit self, values: [Str], line_number: Int) {
+  if values.size < 3 {
+    fail BadLine { message: "expected rows, columns and a name, as in `keep 2-4 7-9 Red bars`" }
+  }
+
+  name = values[2..].join(" ")
+  part = Part { name, rows: span(values[0]), columns: span(values[1]) }
+  if @keeps.has(name) {
+    fail BadLine { message: "there's already a part named {name}" }
+  }
+
+  @keeps[name] = KeepLine { line: line_number, part }
+}
+
+fn span(word: Str) -> Span {
+  (start, end) = word.cut('-')
+  if start.parse_digits(10) is some(first) and (end else start).parse_digits(10) is some(last) {
+    if first > last { fail BadLine { message: "the range {word} runs backward" } }
+    if first < 1 { fail BadLine { message: "rows and columns count from 1" } }
+    return Span { first, last }
+  }
+
+  fail BadLine { message: "`{word}` isn't a range like 2-4 or 3" }
+}
+
 fn Draft.add_set(edit self, name: Str) {
   if name.is_empty() { fail BadLine { message: "a set needs a name" } }
   edit tier = @tiers.last() else fail BadLine { message: "there's no set to stand beside yet" }
@@ -133,7 +166,9 @@ type Setting = sharpness | beam | dots | misalignment | curve | glow | size | ca
 fn Draft.change_setting(edit self, word: Str, values: [Str]) {
   setting = Setting.from_name(word) else {
     known = Setting.all.map(each => each.name).join(", ")
-    fail BadLine { message: "`{word}` isn't one of picture, color, blend, set, beside, {known}" }
+    fail BadLine {
+      message: "`{word}` isn't one of picture, color, blend, keep, set, beside, {known}",
+    }
   }
 
   edit tier = @tiers.last() else fail BadLine { message: "{word} belongs below a `set NAME` line" }
@@ -216,11 +251,28 @@ fn Draft.finish(self) -> Plan {
     }
   }
 
+  @check_parts(art)
   if @tiers.is_empty() {
     fail Mistake { line: none, message: "there's no `set NAME` line" }
   }
 
-  Plan { picture: art, tiers: @tiers.map(tier => Tier(tier)), blends: @blends }
+  kept = @keeps.map((_, keep) => keep.part)
+  Plan { picture: art, tiers: @tiers.map(tier => Tier(tier)), blends: @blends, parts: kept }
+}
+
+fn Draft.check_parts(self, art: Picture) {
+  if @keeps.is_empty() { return }
+  checked = details.find_checked(art, @blends)
+  for _, KeepLine { line, part } in @keeps {
+    if not part.fits(art) {
+      size = "{art.height().with_noun("row")} and {art.width().with_noun("column")}"
+      fail Mistake { line, message: "this part isn't wholly in the picture, which has {size}" }
+    }
+
+    if not checked.any(edge => part.touches(edge)) {
+      fail Mistake { line, message: "this part has no details, apart from any left to blend" }
+    }
+  }
 }
 
 fn could_be_row(line: Str, first_row: Str, palette: Palette) -> Bool {

@@ -22,8 +22,10 @@ const full_plan = """
     size 27
     cabinet cream
   beside Spare
+    keep 1-2 2 Right \t side
     dots stripes
   set Base
+  keep 1 1-1 7
   """
 
 test "every part of a plan is read" {
@@ -45,6 +47,15 @@ test "every part of a plan is read" {
   expect plan.tiers == [[console, spare], [Television { name: "Base" }]]
   expect plan.blends.map((letter, lines) => (letter, lines.keys()))
     == [('o', [3, 13]), ('#', [3]), ('W', [3]), ('R', [13])]
+  expect plan.parts == [
+    Part {
+      name: "Right side",
+      rows: Span { first: 1, last: 2 },
+      columns: Span { first: 2, last: 2 },
+    },
+    Part { name: "7", rows: Span { first: 1, last: 1 }, columns: Span { first: 1, last: 1 } },
+  ]
+
   expect plan.picture.at(Cell { column: 0, row: 0 }).color == colors.rgb(0x12, 0x34, 0x56)
   expect plan.picture.at(Cell { column: 1, row: 0 }).color == colors.rgb(255, 128, 0)
   expect plan.picture.at(Cell { column: 0, row: 1 }).color == colors.rgb(128, 0, 0)
@@ -98,9 +109,53 @@ test "a mistake is named, with its line" {
     ("blend W R W", "5: W is on this line twice"),
     ("blend W q\ncolor q tan\nblend W z\nblend y z", "7: z has no color"),
     ("blend W █\nblend █ W\ncolor █ tan", "none"),
+    ("keep", "5: expected rows, columns and a name"),
+    ("keep 1 1", "5: expected rows, columns and a name"),
+    ("keep 1 1 A b\nkeep 1 1 A  b", "6: there's already a part named A b"),
+    ("keep 2-1 1 A", "5: the range 2-1 runs backward"),
+    ("keep 1 0-1 A", "5: rows and columns count from 1"),
+    ("keep 1 1 A", "5: this part has no details"),
   )
 
   expect mistake_after_set(lines).starts_with(expected)
+}
+
+test "a range is one number, or two with a dash between them" {
+  word = each(
+    "x",
+    "-",
+    "-1",
+    "1-",
+    "+1",
+    "1-+1",
+    "1--1",
+    "1-1-1",
+    "1.0",
+    "1,1",
+    "1–1",
+    "99999999999999999999",
+  )
+  expect mistake_after_set(each("keep {word} 1 A", "keep 1 {word} A"))
+    == "5: `{word}` isn't a range like 2-4 or 3"
+}
+
+test "a part may reach the picture's last row and column, and no further" {
+  rest = "A\npicture\nW.W\n.W.\n\nset A"
+  expect mistake_in("keep {each("1-2 1-3", "2 3")} {rest}") == "none"
+  expect mistake_in("keep {each("1-3 1-2", "1-2 1-4", "3 1", "1 9223372036854775807")} {rest}")
+    == "1: this part isn't wholly in the picture, which has 2 rows and 3 columns"
+}
+
+test "a part needs one pixel of a detail that isn't left to blend" {
+  (row, column) = (each(1..=3), each(1..=5))
+  found = mistake_in("keep {row} {column} A\npicture\n....R\n.W..K\n....R\n\nset A\nblend . R")
+
+  // K is as black as the dot, but it isn't on the blend line.
+  if (row - 2).abs() + (column - 2).abs() <= 1 or column == 5 {
+    expect found == "none"
+  } else {
+    expect found.starts_with("1: this part has no details")
+  }
 }
 
 expect mistake_in("") == "there's no `picture` line"
