@@ -14,6 +14,8 @@ pub fn Part.fits(self, picture: Picture) -> Bool {
 // At least one of the edge's two pixels is inside the part.
 pub fn Part.touches(self, edge: Edge) -> Bool { @holds(edge.cell) or @holds(edge.neighbor()) }
 
+pub fn Part.count_in(self, edges: [Edge]) -> Int { edges.count(edge => @touches(edge)) }
+
 fn Part.holds(self, cell: Cell) -> Bool { @rows.holds(cell.row) and @columns.holds(cell.column) }
 
 // `index` counts from 0.

@@ -1,5 +1,5 @@
 import ./picture { Cell }
-import ./samples { AnyPicture, AnyTiers, tiers_of }
+import ./samples { AnyPicture, AnyTiers, lines_for, tiers_of }
 
 const full_plan = """
   # Colors may come before the picture, or after it.
@@ -188,27 +188,6 @@ fn named_tiers(drawn: AnyTiers) -> List<Tier> {
   }
 
   tiers
-}
-
-fn lines_for(tiers: [Tier]) -> List<Text> {
-  var lines = List<Text>()
-  for tier in tiers {
-    for at, set in tier {
-      lines.append([
-        "{if at == 0 { "set" } else { "beside" }} {set.name}",
-        "sharpness {set.sharpness}",
-        "beam {set.beam_width}",
-        "dots {set.pattern.name} {set.dot_groups}",
-        "misalignment {set.misalignment.right} {set.misalignment.down}",
-        "curve {set.curve}",
-        "glow {set.glow}",
-        "size {set.diagonal}",
-        "cabinet {set.cabinet.name}",
-      ])
-    }
-  }
-
-  lines
 }
 
 fn typed(art: AnyPicture, lines: [Text]) -> Text {

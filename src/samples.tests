@@ -20,6 +20,28 @@ pub type AnyTiers = List<AnyTier> where 1 <= it.size <= 3
 
 pub fn tiers_of(drawn: AnyTiers) -> List<Tier> { drawn.map(tier => Tier(tier.map(AnySet.set))) }
 
+// The lines of a plan that describe these sets.
+pub fn lines_for(tiers: [Tier]) -> List<Text> {
+  var lines = List<Text>()
+  for tier in tiers {
+    for at, set in tier {
+      lines.append([
+        "{if at == 0 { "set" } else { "beside" }} {set.name}",
+        "sharpness {set.sharpness}",
+        "beam {set.beam_width}",
+        "dots {set.pattern.name} {set.dot_groups}",
+        "misalignment {set.misalignment.right} {set.misalignment.down}",
+        "curve {set.curve}",
+        "glow {set.glow}",
+        "size {set.diagonal}",
+        "cabinet {set.cabinet.name}",
+      ])
+    }
+  }
+
+  lines
+}
+
 // K and . are two letters for one color.
 const letters = "W.RKBGYCM"
 
