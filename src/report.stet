@@ -1,8 +1,10 @@
-// Says in words which details each set blurs together.
+// Says in words which details each set blurs together, and which sets keep each part whole.
 import colors { Color }
 import ./details { Blends, Edge }
+import ./parts { Part }
 import ./picture { Cell, Picture }
-import ./television { Percent }
+import ./television { Percent, Television }
+import ./trials { Verdict }
 
 pub fn heading(picture: Picture, blends: Blends, min_contrast: Percent) -> Text {
   total = details.find(picture).size
@@ -25,6 +27,25 @@ pub fn section(title: Str, picture: Picture, seen: [List<Color>], flagged: [Edge
   "\n{title}: blurs {flagged.size.with_noun("detail", "details")}\n"
     + letter_pairs(picture, seen, flagged)
     + letter_map(picture, flagged)
+}
+
+// `checked` is the picture's details, less those left to blend. There's a verdict for each set.
+pub fn part_section(part: Part, checked: [Edge], sets: [Television], verdicts: [Verdict]) -> Text {
+  count = part.count_in(checked).with_noun("detail", "details")
+  whole = verdicts.count(verdict => verdict.blurred == 0).with_commas()
+  var text = "\nKeep {part.name} ({count}): whole on {whole} of {sets.size.with_noun("set")}\n"
+  for at, set in sets {
+    Verdict { blurred, fewest, best } = verdicts[at]
+    if blurred == 0 { continue }
+    advice = match best {
+      some(trial) => "or {fewest.with_commas()} with {trial.line_for(set)}"
+      none => "and no trial helps"
+    }
+
+    text.add("  {at + 1}. {set.name}: blurs {blurred.with_commas()}, {advice}\n")
+  }
+
+  text
 }
 
 data Tally { typed: Int, lowest: Int, places: Int = 0 }

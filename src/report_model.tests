@@ -1,7 +1,8 @@
-// The report, worked out slowly from README.md and NOTES.md. It shares no code with details.stet or
-// report.stet, and has to stay that way.
+// The report, worked out slowly from README.md and NOTES.md. It shares no code with details.stet,
+// parts.stet, trials.stet or report.stet, and has to stay that way.
 import colors { Color }
 import ./picture { Picture }
+import ./television { Television }
 
 // The largest whole percent that's at most √(0.3 Δr² + 0.6 Δg² + 0.1 Δb²), out of 255.
 pub fn contrast(a: Color, b: Color) -> Int {
@@ -69,6 +70,69 @@ pub fn section(
   lost = checked_details(art, blend_lines, seen).filter(detail => detail.shown < min_contrast)
   verdict = if lost == [] { "keeps every detail" } else { "blurs {counted(lost.size, "detail")}" }
   "\n{title}: {verdict}\n{pair_lines(lost)}{row_lines(art, lost)}"
+}
+
+// A `keep` line, whose ranges list every row and column that they include.
+pub data Keep { name: Text, rows: List<Int>, columns: List<Int> }
+
+// What's seen on a set as it's described, and then with each trial's line typed into it.
+pub data Viewing { title: Text, seen: List<List<Color>>, trials: List<(Text, List<List<Color>>)> }
+
+pub fn trial_lines(set: Television) -> List<Text> {
+  [
+    "sharpness 100",
+    "beam {if set.beam_width < 20 { 10 } else { set.beam_width.floor_div(2) }}",
+    "misalignment 0 0",
+    "glow 0",
+    "dots {set.pattern.name} {if set.dot_groups > 300 { 600 } else { set.dot_groups * 2 }}",
+  ]
+}
+
+fn Keep.details(
+  self,
+  art: Picture,
+  blend_lines: [List<Char>],
+  seen: [List<Color>],
+) -> List<Detail> {
+  width = art.rows[0].size
+  checked_details(art, blend_lines, seen).filter(detail => {
+    [detail.first, detail.second].any(
+      at => @rows.has(at / width + 1) and @columns.has(at % width + 1)
+    )
+  })
+}
+
+pub fn Keep.detail_count(self, art: Picture, blend_lines: [List<Char>]) -> Int {
+  @details(art, blend_lines, art.rows.map(row => row.map(pixel => pixel.color))).size
+}
+
+pub fn Keep.section(
+  self,
+  art: Picture,
+  blend_lines: [List<Char>],
+  sets: [Viewing],
+  min_contrast: Int,
+) -> Text {
+  var lines = List<Text>()
+  for set in sets {
+    lost = @details(art, blend_lines, set.seen).count(detail => detail.shown < min_contrast)
+    if lost == 0 { continue }
+    counts = set.trials.map(((_, seen)) => {
+      @details(art, blend_lines, seen).count(detail => detail.shown < min_contrast)
+    })
+
+    best = counts.find(counts.sorted()[0]) else panic("the least is one of them")
+    advice = if counts[best] < lost {
+      "or {counts[best]} with {set.trials[best].0}"
+    } else {
+      "and no trial helps"
+    }
+
+    lines.push("  {set.title}: blurs {lost}, {advice}\n")
+  }
+
+  "\nKeep {@name} ({counted(@detail_count(art, blend_lines), "detail")}): "
+    + "whole on {sets.size - lines.size} of {counted(sets.size, "set")}\n{lines.join("")}"
 }
 
 fn pair_lines(lost: [Detail]) -> Text {
