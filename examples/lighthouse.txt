@@ -35,6 +35,15 @@ picture
   ggg.ggggg.gggg.gggWWtsssssttssss
   .ggggg.ggggg.gggggggWtssssssssss
 
+# The sky's bands are dithered into each other.
+blend n v
+blend v p
+blend p o
+
+keep 5-6 8-9 Lamp
+keep 11 8 Upper window
+keep 11-12 16-18 Gull
+
 set Kitchen portable
   size 14
   cabinet red

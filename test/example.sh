@@ -8,3 +8,10 @@ for pixels in 100 2400; do
   "$PROGRAM" "$tests/../examples/lighthouse.txt" out.ppm --pixels $pixels > report
   diff "$tests/example.report" report
 done
+
+# Without its blend and keep lines, the sky's dither is reported too.
+grep -Ev '^(blend|keep) ' "$tests/../examples/lighthouse.txt" > plain.txt
+for pixels in 100 2400; do
+  "$PROGRAM" plain.txt out.ppm --pixels $pixels > report
+  diff "$tests/plain.report" report
+done
