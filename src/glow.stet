@@ -19,6 +19,7 @@ const halo_share: F32 = 0.3
 const halo_radius: F32 = 0.018
 
 pub fn add(edit face: Image, glow: Percent) {
+  if glow == 0 { return }
   near = blur_down(group_means(face), near_weights, spacing: 1)
   bell = bell_weights(halo_radius * F32(near.width()))
   halo = blur_down(blur_across(near, bell), bell, spacing: group_width)

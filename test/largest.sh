@@ -1,5 +1,6 @@
 #!/bin/sh
 # Runs a large picture through the finest dots and the widest beam, and through a tall tower.
+# Then runs twenty parts through all five trials, the last of which has the finest dots.
 set -eu
 
 awk 'BEGIN {
@@ -20,3 +21,17 @@ awk 'BEGIN {
 }' > plan
 "$PROGRAM" plan out.ppm --pixels 10000 > report
 [ "$(grep -c 'keeps every detail' report)" = 500 ]
+
+# No trial can tell a from b, so none is skipped.
+awk 'BEGIN {
+  print "color a #808080\ncolor b #818181\nblend W .\npicture"
+  for (y = 0; y < 480; y++) {
+    for (x = 0; x < 320; x++) printf (y < 240 ? "ab" : "W.")
+    print ""
+  }
+  print "\nset Fine\ndots triads 300\nmisalignment 0.1 0"
+  for (n = 1; n <= 20; n++) print "keep " 50 + n "-" 149 + n " 101-499 Part " n
+}' > plan
+"$PROGRAM" plan out.ppm --pixels 100 > report
+[ "$(grep -cx 'Keep Part [0-9]* (40,000 details): whole on 0 of 1 set' report)" = 20 ]
+[ "$(grep -cx '  1. Fine: blurs 40,000, and no trial helps' report)" = 20 ]
