@@ -154,7 +154,13 @@ pub fn flag(
   // The report counts these, so none may be listed twice.
   claim has_no_repeats(result)
 
-  find_checked(picture, blends).filter(edge => edge.contrast_in(seen) < min_contrast)
+  find_checked(picture, blends).filter(edge => is_blurred(edge, seen, min_contrast))
+}
+
+fn is_blurred(edge: Edge, seen: [List<Color>], min_contrast: Percent) -> Bool {
+  claim result != stands_out(edge, seen, min_contrast)
+
+  edge.contrast_in(seen) < min_contrast
 }
 
 spec fn has_vanished(edge: Edge, seen: [List<Color>]) -> Bool {

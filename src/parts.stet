@@ -12,7 +12,18 @@ pub fn Part.fits(self, picture: Picture) -> Bool {
 }
 
 // At least one of the edge's two pixels is inside the part.
-pub fn Part.touches(self, edge: Edge) -> Bool { @holds(edge.cell) or @holds(edge.neighbor()) }
+pub fn Part.touches(self, edge: Edge) -> Bool {
+  claim result == @overlaps(edge)
+
+  @holds(edge.cell) or @holds(edge.neighbor())
+}
+
+// The same rule another way: the two pixels form a rectangle, which overlaps the part's.
+spec fn Part.overlaps(self, edge: Edge) -> Bool {
+  (top, left) = (edge.cell.row + 1, edge.cell.column + 1)
+  (bottom, right) = if edge.side == :right { (top, left + 1) } else { (top + 1, left) }
+  top <= @rows.last and @rows.first <= bottom and left <= @columns.last and @columns.first <= right
+}
 
 pub fn Part.count_in(self, edges: [Edge]) -> Int { edges.count(edge => @touches(edge)) }
 

@@ -50,7 +50,7 @@ pub fn make(plan: Plan, min_contrast: Percent, longer_side: Int, has_marks: Bool
     glass.draw(edit canvas, face)
     if has_marks { marks.draw(edit canvas, glass, face, flagged) }
 
-    _ = take face
+    _ = take face  // Each trial makes a face of its own.
     verdicts.push(trials.judge(plan, set, flagged, min_contrast))
   }
 

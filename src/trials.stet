@@ -1,5 +1,6 @@
 // Finds the one change of setting that does most for each part on a set.
 import ./details { Edge }
+import ./parts { Part }
 import ./plan { Plan }
 import ./television { Misalignment, Percent, Television }
 import ./tube
@@ -38,24 +39,70 @@ pub data Verdict {
 
 // Returns a verdict for each of the plan's parts, given what the set itself has `flagged`.
 pub fn judge(plan: Plan, set: Television, flagged: [Edge], min_contrast: Percent) -> List<Verdict> {
+  claim result.size == plan.parts.size
+  claim every at, part in plan.parts { result[at].blurred == part.count_in(flagged) }
+
+  // A trial is named only if it helps, and its count is what the changed set would get.
+  claim every at, verdict in result {
+    if verdict.best is some(best) {
+      verdict.fewest < verdict.blurred
+        and verdict.fewest == best.count_for(plan, plan.parts[at], set, min_contrast)
+    } else {
+      verdict.fewest == verdict.blurred
+    }
+  }
+
+  // No trial that changes the set does better, and no earlier one does as well.
+  claim every at, verdict in result {
+    every other: Trial {
+      if other.applied_to(set) != set {
+        verdict.beats(other, other.count_for(plan, plan.parts[at], set, min_contrast))
+      }
+    }
+  }
+
   var verdicts = plan.parts.map(part => {
     blurred = part.count_in(flagged)
     Verdict { blurred, fewest: blurred }
   })
 
-  // Showing a picture is slow, so each trial is shown once for all the parts, and only if it can
-  // help.
-  for trial in Trial.all {
+  // Showing a picture is slow, so a trial is shown once for all the parts, and only if it can help.
+  for index, trial in Trial.all {
+    invariant every verdict in verdicts {
+      verdict.fewest >= 0 and if verdict.best is some(best) { Int(best) < index }
+    }
+
+    invariant every at, verdict in verdicts {
+      every other: Trial {
+        if Int(other) < index and other.applied_to(set) != set {
+          verdict.beats(other, other.count_for(plan, plan.parts[at], set, min_contrast))
+        }
+      }
+    }
+
     tried = trial.applied_to(set)
     if tried == set or verdicts.all(verdict => verdict.fewest == 0) { continue }
-    still_flagged = flagged_on(plan, tried, min_contrast)
-    for at, edit verdict in verdicts {
-      count = plan.parts[at].count_in(still_flagged)
-      if count < verdict.fewest { verdict = Verdict { ..verdict, fewest: count, best: trial } }
-    }
+    flagged_in_trial = flagged_on(plan, tried, min_contrast)
+    verdicts = List.filled_by(verdicts.size, at => {
+      verdicts[at].after(trial, plan.parts[at].count_in(flagged_in_trial))
+    })
   }
 
   verdicts
+}
+
+fn Verdict.after(self, trial: Trial, count: Int) -> Verdict {
+  if count < @fewest { Verdict { ..self, fewest: count, best: trial } } else { self }
+}
+
+// What a new run would count. This is for the claims on `judge`, which mustn't call it.
+fn Trial.count_for(self, plan: Plan, part: Part, set: Television, min_contrast: Percent) -> Int {
+  seen = tube.show(plan.picture, @applied_to(set)).seen
+  part.count_in(details.flag(plan.picture, plan.blends, seen, min_contrast))
+}
+
+spec fn Verdict.beats(self, other: Trial, count: Int) -> Bool {
+  if @best is some(best) and Int(other) < Int(best) { @fewest < count } else { @fewest <= count }
 }
 
 fn flagged_on(plan: Plan, set: Television, min_contrast: Percent) -> List<Edge> {
