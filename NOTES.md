@@ -39,7 +39,6 @@ None.
 - A range is written in plain digits, so `+3` is malformed. Parts' names that differ only in their spacing are the same, and those that differ in case aren't.
 - What depends on the whole plan is checked once every line can be read: first the picture and the comments below it, then that the letters of `blend` lines have colors, and then each part's place and details.
 - Each part gets its own best trial, which may blur more of another part. A trial stands in place of the set's own line for that setting.
-- With parts, even twenty, a run takes at most ten times as long as without.
 - If standard error is redirected to the plan, the run stops with no message, since that would land in the plan. Only a complaint about the command line itself still does.
 - An old image is replaced only once the new one is complete. What OUT holds is looked at just before that, so a mistake in the plan is reported first.
 - Standard output is written in place by any of its names, so `tvglow plan out >> out` adds to the file, as `-` does.
