@@ -17,6 +17,8 @@ None.
 11. I can still see my picture's colors under the marks. In any square of a screen that's at least 16 image pixels and 4 picture pixels across, they move the average red, green or blue by 50 at most, out of 255.
 12. The count given for a trial is exactly what I get for that part when I type that setting into that set and run again.
 13. Neither `blend` nor `keep` changes the light. With `--no-marks` the image is the same with or without them, and `keep` lines change no mark and no set's section.
+14. One set's fill changes no other set's section, and moves no set in the tower.
+15. A set with no `fill` line is the same as one with `fill 92`.
 
 ## Other rules
 - Contrast is a distance between colors, so red on an equally bright green has some. It's √(0.3 Δr² + 0.6 Δg² + 0.1 Δb²) of the sRGB values, in percent and rounded down.
@@ -28,7 +30,8 @@ None.
 - Each row of the picture is one scan line. Smear, beam width and misalignment are measured in the picture's pixels.
 - A wide beam, misalignment and glow do carry light into nearby rows. Rule 2 is about the signal.
 - A row's glow doesn't depend on how far down the screen it falls. Along a row, each color's glow spreads from its own place in each group of dots, so a shifted row of triads shares its glow between two groups.
-- Screens are 4:3. The picture is centered, with square pixels and a margin. Light that's smeared or misaligned past the rim is lost.
+- Screens are 4:3. The picture is centered, with square pixels, and takes the set's `fill` of the width or the height, whichever it reaches first. Light that's smeared, misaligned or spread past the rim is lost, so at `fill 100` the outermost pixels may measure darker.
+- Where the screen's round corners would hide some of the picture, they're made just square enough to show it all (rule 5). The picture is never shrunk to fit them.
 - A beam that's thinner than the slots or triads makes moiré, which counts in what's measured.
 - The image rolls the brightest light off, as film does. So a screen looks dimmer, and its bright colors paler, where its dots show than where they merge.
 - Each tier stands on a board, and a short set below the top tier stands on a crate. Nothing checks that the tower would balance.
