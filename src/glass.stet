@@ -46,9 +46,20 @@ pub fn Glass.place_of(self, face: Face, in_picture: Vec2) -> Vec2 {
 }
 
 // How far a place is inside the rim. The rim bends with the picture, so no curve crops it.
-pub fn Glass.depth(self, place: Vec2) -> F32 {
+pub fn Glass.depth(self, face: Face, place: Vec2) -> F32 {
   flat = @area.center + @look_through(place).times(@area.size) / 2
-  depth_inside(@area, @area.size.x * (0.03 + 0.07 * F32(@curve) / 100), flat)
+  depth_inside(@area, @area.size.x * @corner_radius(face), flat)
+}
+
+// As a share of the width. More curve makes rounder corners, but never so round that they'd hide
+// any of the picture.
+fn Glass.corner_radius(self, face: Face) -> F32 {
+  // Rounding can leave a picture that runs from rim to rim with a margin just below 0.
+  margin = face.raster.top_left.map(texels => max(texels, 0)) / face.light.size().x
+
+  // An arc of this radius passes through the picture's corner.
+  touching = margin.x + margin.y + (2 * margin.x * margin.y).sqrt()
+  min(0.03 + 0.07 * F32(@curve) / 100, touching)
 }
 
 pub fn Glass.draw(self, edit target: Canvas, face: Face) {
@@ -59,7 +70,7 @@ pub fn Glass.draw(self, edit target: Canvas, face: Face) {
     offset = @look_through(place)
     center = (offset + vec2(1, 1)).times(face_size) / 2
     light = exposed.light_for(Rect { center, size: @slope(place) * texels_per_pixel })
-    under.mix(light + reflection(offset), coverage(@depth(place), pixel_size))
+    under.mix(light + reflection(offset), coverage(@depth(face, place), pixel_size))
   })
 }
 

@@ -3,6 +3,7 @@ import ./afar
 import ./image { Image, point, round_down }
 import ./picture
 import ./television { BeamWidth, Pattern, Television }
+import ./tube { Raster }
 
 const screen = Rect { center: vec2(100, 50), size: vec2(160, 120) }
 const crisp = Television { name: "A", sharpness: 100, dot_groups: 20, beam_width: 100, glow: 0 }
@@ -15,7 +16,7 @@ test "no curve hides any of the picture" (curve: Percent) {
     for x in 10..190 {
       seen = glass.look_through(point(x, y)).times(face.light.size())
       if seen.x.abs() <= corner.x.abs() and seen.y.abs() <= corner.y.abs() {
-        expect glass.depth(point(x, y)) > 0 and depth_inside(screen, 0, point(x, y)) > 0
+        expect glass.depth(face, point(x, y)) > 0 and depth_inside(screen, 0, point(x, y)) > 0
       }
     }
   }
@@ -23,8 +24,28 @@ test "no curve hides any of the picture" (curve: Percent) {
 
 test "curved glass draws back from the corners, and flat glass doesn't" {
   near_corner = screen.top_left() + vec2(4, 4)
-  expect Glass { area: screen, curve: 0 }.depth(near_corner) > 0
-  expect Glass { area: screen, curve: 100 }.depth(near_corner) < 0
+  face = tube.show(picture.parse(["WWWW", "WWWW", "WWWW"]), crisp).face
+  expect Glass { area: screen, curve: 0 }.depth(face, near_corner) > 0
+  expect Glass { area: screen, curve: 100 }.depth(face, near_corner) < 0
+}
+
+// The rim only asks where the picture starts. This face has a texel for each unit of `screen`.
+fn face_with(margin: Vec2) -> Face {
+  raster = Raster { top_left: margin, pixel_size: 1 }
+  Face { light: Image.filled_by(160, 120, (_, _) => shading.black), raster }
+}
+
+test "the rim clears the picture's corner, and is squared off no more than that takes" {
+  curve = each(0, 40, 100)
+  (glass, face) = (Glass { area: screen, curve }, face_with(point(each(0, 1, 3, 9), each(0, 2, 7))))
+  depth = glass.depth(face, glass.place_of(face, vec2(0, 0)))
+  expect depth > -0.001
+  expect depth < 0.001 or glass.corner_radius(face) == glass.corner_radius(face_with(vec2(40, 30)))
+}
+
+test "a banner from rim to rim leaves the corners round, even if rounding takes it past the rim" {
+  face = face_with(vec2(each(0, -0.00001), 40))
+  expect Glass { area: screen, curve: 100 }.corner_radius(face).is_near(0.1, 0.00001)
 }
 
 test "the picture is drawn the right way round" (curve: Percent) {

@@ -45,7 +45,7 @@ pub fn make(plan: Plan, min_contrast: Percent, longer_side: Int, has_marks: Bool
     sections.push(report.section(title, plan.picture, seen, flagged))
 
     glass = cabinet.glass_of(placed)
-    cabinet.draw(edit canvas, placed, face.light.mean())
+    cabinet.draw(edit canvas, placed, face)
     label.draw(edit canvas, cabinet.label_area(placed), title)
     glass.draw(edit canvas, face)
     if has_marks { marks.draw(edit canvas, glass, face, flagged) }
