@@ -161,7 +161,7 @@ fn Draft.add_set(edit self, name: Str) {
   @settings_given = Set()
 }
 
-type Setting = sharpness | beam | dots | misalignment | curve | glow | size | cabinet
+type Setting = sharpness | beam | dots | misalignment | curve | glow | size | cabinet | fill
 
 fn Draft.change_setting(edit self, word: Str, values: [Str]) {
   setting = Setting.from_name(word) else {
@@ -190,6 +190,7 @@ fn Draft.change_setting(edit self, word: Str, values: [Str]) {
     :glow => set.glow = whole_number(word, values, 0, 100)
     :size => set.diagonal = whole_number(word, values, 5, 60)
     :cabinet => set.cabinet = cabinet(values)
+    :fill => set.fill = whole_number(word, values, 50, 100)
   }
 }
 

@@ -21,6 +21,7 @@ const full_plan = """
     glow 0
     size 27
     cabinet cream
+    fill 75
   beside Spare
     keep 1-2 2 Right \t side
     dots stripes
@@ -41,6 +42,7 @@ test "every part of a plan is read" {
     glow: 0,
     diagonal: 27,
     cabinet: :cream,
+    fill: 75,
   }
 
   spare = Television { name: "Spare", pattern: :stripes }
@@ -81,6 +83,7 @@ test "a number is taken at the ends of its range, and refused beyond them" {
     ("curve", 0, 100),
     ("glow", 0, 100),
     ("size", 5, 60),
+    ("fill", 50, 100),
   )
 
   expect mistake_after_set("{start} {each(low, high)}") == "none"
@@ -92,6 +95,12 @@ test "a mistake is named, with its line" {
     ("beam", "5: beam must be a whole number"),
     ("beam 50 60", "5: beam must be a whole number"),
     ("beam 50\nbeam 60", "6: this set already has its beam"),
+    ("fill", "5: fill must be a whole number"),
+    ("fill 80.5", "5: fill must be a whole number"),
+    ("fill 80%", "5: fill must be a whole number"),
+    ("fill 49", "5: fill must be a whole number"),
+    ("fill 80\nbeside Porch\nfill 101", "7: fill must be a whole number"),
+    ("fill 80\nglow 0\nfill 80", "7: this set already has its fill"),
     ("dots hexagons", "5: dots must be one of stripes, slots, triads"),
     ("cabinet", "5: cabinet must be one of wood,"),
     ("misalignment nan 0", "5: misalignment must be two numbers"),
@@ -163,6 +172,7 @@ expect mistake_in("picture\nW") == "there's no `set NAME` line"
 expect mistake_in("picture WW") == "1: the picture's rows begin on the next line"
 expect mistake_in("picture\n\nset A") == "1: the picture has no rows"
 expect mistake_in("beam 50") == "1: beam belongs below a `set NAME` line"
+expect mistake_in("picture\nW\n\nfill 80\nset A") == "4: fill belongs below a `set NAME` line"
 expect mistake_in("beside A") == "1: there's no set to stand beside yet"
 expect mistake_in("set A\npicture\nWW\nWx").starts_with("4: x has no color")
 

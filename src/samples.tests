@@ -35,6 +35,7 @@ pub fn lines_for(tiers: [Tier]) -> List<Text> {
         "glow {set.glow}",
         "size {set.diagonal}",
         "cabinet {set.cabinet.name}",
+        "fill {set.fill}",
       ])
     }
   }

@@ -4,6 +4,7 @@ pub type Percent = Int where 0 <= it <= 100
 pub type BeamWidth = Int where 10 <= it <= 300
 pub type DotGroups = Int where 10 <= it <= 600
 pub type Diagonal = Int where 5 <= it <= 60
+pub type Fill = Int where 50 <= it <= 100
 
 pub type Pattern = stripes | slots | triads
 
@@ -33,6 +34,7 @@ pub data Television {
   glow: Percent = 40,
   diagonal: Diagonal = 20,  // In inches.
   cabinet: Cabinet = :wood,
+  fill: Fill = 92,  // The percentage of the screen's width or height that the picture takes.
 }
 
 // Sets that stand side by side, from left to right.

@@ -8,7 +8,7 @@ import ./image { Image, center_of, point }
 import ./phosphor { group_width }
 import ./picture { Picture }
 import ./signal
-import ./television { Television }
+import ./television { Fill, Television }
 import ./viewer
 
 // Where the picture lies on a face, in texels.
@@ -19,11 +19,8 @@ pub fn Raster.to_picture(self, place: Vec2) -> Vec2 { (place - @top_left) / @pix
 
 pub data Face { light: Image, raster: Raster }
 
-// The rest is a margin, which keeps the picture out of the screen's round corners.
-const picture_share: F32 = 0.92
-
-fn fit(picture_size: Vec2, face_size: Vec2) -> Raster {
-  pixel_size = picture_share * min(face_size.x / picture_size.x, face_size.y / picture_size.y)
+fn fit(picture_size: Vec2, face_size: Vec2, fill: Fill) -> Raster {
+  pixel_size = F32(fill) / 100 * min(face_size.x / picture_size.x, face_size.y / picture_size.y)
   Raster { top_left: (face_size - picture_size * pixel_size) / 2, pixel_size }
 }
 
@@ -63,7 +60,7 @@ fn scan(picture: Picture, set: Television) -> Face {
 
   width = set.dot_groups * group_width
   height = width * 3 / 4
-  raster = fit(point(picture.width(), picture.height()), point(width, height))
+  raster = fit(point(picture.width(), picture.height()), point(width, height), set.fill)
   sweep = Sweep {
     lines: signal.transmit(picture, set.sharpness),
     beam_width: set.beam_width,

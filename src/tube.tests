@@ -4,11 +4,12 @@ import ./image { Rect }
 import ./samples { AnyPicture, AnySet, is_same_light, picture_of }
 import ./television { BeamWidth, Pattern }
 
-test "a picture is centered with square pixels, whatever its shape" {
+test "a picture is centered with square pixels, whatever its shape and fill" (fill: Fill) {
   size = point(each(1, 32, 500), each(1, 24, 500))
-  raster = fit(size, vec2(400, 300))
+  raster = fit(size, vec2(400, 300), fill)
   expect (raster.to_face(size / 2) - vec2(200, 150)).length() < 0.01
-  expect min(raster.top_left.x / 400, raster.top_left.y / 300).is_near(0.04, 0.0001)
+  margin = min(raster.top_left.x / 400, raster.top_left.y / 300)
+  expect margin.is_near(F32(100 - fill) / 200, 0.0001)
 }
 
 test "yellow lights the red and green dots in full, and no others" (pattern: Pattern) {
