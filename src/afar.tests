@@ -39,12 +39,14 @@ pub fn tint(color: Color) -> Int {
 }
 
 // Looks at a grid of places on a 4:3 picture, which leaves out the picture's edges and the gleam.
-pub fn worst_tint(drawn: Canvas, screen: Rect, dot_groups: Int) -> Int {
-  reach = 0.8 - 6 * deviation(drawn, screen, dot_groups) * drawn.pixel_size / screen.size.x
+pub fn worst_tint(drawn: Canvas, screen: Rect, dot_groups: Int, fill: Int = 92) -> Int {
+  scale = F32(fill) / 92
+  blur = 6 * deviation(drawn, screen, dot_groups) * drawn.pixel_size / screen.size.x
+  reach = max(0.8 * scale - blur, 0)  // A small picture on coarse dots leaves only its middle.
   var worst = 0
   for y in -6..=6 {
     for x in -9..=9 {
-      offset = point(x, y).times(vec2(reach / 9, 0.13))
+      offset = point(x, y).times(vec2(reach / 9, 0.13 * scale))
       if is_in_gleam(offset) { continue }
       worst = max(worst, tint(color_at(drawn, screen, dot_groups, offset)))
     }

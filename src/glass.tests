@@ -2,7 +2,7 @@ import colors
 import ./afar
 import ./image { Image, point, round_down }
 import ./picture
-import ./television { BeamWidth, Pattern, Television }
+import ./television { BeamWidth, Fill, Misalignment, Pattern, Television }
 import ./tube { Raster }
 
 const screen = Rect { center: vec2(100, 50), size: vec2(160, 120) }
@@ -17,6 +17,28 @@ test "no curve hides any of the picture" (curve: Percent) {
       seen = glass.look_through(point(x, y)).times(face.light.size())
       if seen.x.abs() <= corner.x.abs() and seen.y.abs() <= corner.y.abs() {
         expect glass.depth(face, point(x, y)) > 0 and depth_inside(screen, 0, point(x, y)) > 0
+      }
+    }
+  }
+}
+
+type Length = Int where 1 <= it <= 60
+
+test "no fill hides any of the picture's outline, whatever its shape" (
+  fill: Fill,
+  curve: Percent,
+  drawn: (Length, Length),
+) {
+  glass = Glass { area: screen, curve }
+  for (width, height) in [drawn, (4, 3), (41, 30), (40, 31)] {
+    art = picture.parse(List.filled(height, "W".repeat(width)[..]))
+    face = tube.show(art, Television { ..crisp, dot_groups: 10, fill }).face
+    for step in 0..=20 {
+      along = F32(step) / 20
+      for share in [vec2(along, 0), vec2(along, 1), vec2(0, along), vec2(1, along)] {
+        // The outline may touch the rim, so this allows for rounding.
+        place = glass.place_of(face, share.times(point(width, height)))
+        expect glass.depth(face, place) > -0.001 and depth_inside(screen, 0, place) > -0.001
       }
     }
   }
@@ -111,6 +133,19 @@ test "gray stays gray on any aligned set, at any size" (
   set = Television { name: "A", pattern, dot_groups, glow, sharpness, beam_width }
   face = plain_face(255 - darkness, rows, set)
   expect afar.worst_tint(drawn(face, curve, pixels), screen, dot_groups) <= 5
+}
+
+test "gray stays gray at any fill" (
+  any_set: Television,
+  dot_groups: FewDots,
+  darkness: u8,
+  rows: Rows,
+  pixels: FewPixels,
+) {
+  set_time_limit(120s)
+  set = Television { ..any_set, dot_groups, misalignment: Misalignment {} }
+  shown = drawn(plain_face(255 - darkness, rows, set), set.curve, pixels)
+  expect afar.worst_tint(shown, screen, dot_groups, set.fill) <= 5
 }
 
 // Smear fades a coarse picture over most of the screen. Glow that isn't centered on its own dots

@@ -2,18 +2,19 @@ import shading { Rgb, gray, rgb }
 import ./image { Image, Rect, center_of, round_down }
 import ./picture { Cell, Picture }
 import ./samples { AnyPicture }
-import ./television { Percent, Television }
+import ./television { Fill, Percent, Television }
 import ./tube { Raster }
 
 const screen = Rect { center: vec2(-300, 500), size: vec2(320, 240) }
 
-fn face_of(art: Picture) -> Face {
-  tube.show(art, Television { name: "A", dot_groups: 16 }).face
+fn face_of(art: Picture, fill: Fill = 92) -> Face {
+  tube.show(art, Television { name: "A", dot_groups: 16, fill }).face
 }
 
-fn marks_on_gray(glass: Glass, face: Face, flagged: [Edge]) -> Canvas {
-  var target = Canvas(screen, 240)
-  target.paint(screen, (_, _) => gray(0.25))
+fn marks_on_gray(glass: Glass, face: Face, flagged: [Edge], border: Int = 0) -> Canvas {
+  view = Rect { ..screen, size: screen.size + point(border, border) * screen.size.x / 120 }
+  var target = Canvas(view, 240 + 2 * border)
+  target.paint(view, (_, _) => gray(0.25))
   draw(edit target, glass, face, flagged)
   target
 }
@@ -66,11 +67,15 @@ fn is_between(shown: Canvas, pixel: Vec2, step: Vec2) -> Bool {
   light_at(shown, pixel - step).r > 0.6 and light_at(shown, pixel + step).g > 0.6
 }
 
-test "every flagged boundary has a dash, and no other has" (art: AnyPicture, curve: Percent) {
+test "every flagged boundary has a dash, and no other has" (
+  art: AnyPicture,
+  curve: Percent,
+  fill: Fill,
+) {
   set_time_limit(120s)
-  (glass, face) = (Glass { area: screen, curve }, face_of(art.picture()))
+  (glass, face) = (Glass { area: screen, curve }, face_of(art.picture(), fill))
   flagged = details.find(art.picture())
-  marked = marks_on_gray(glass, face, flagged)
+  marked = marks_on_gray(glass, face, flagged, border: 3)  // The picture may end on the rim.
   for row in 0..art.height {
     for column in 0..art.width {
       cell = Cell { column, row }
@@ -88,8 +93,9 @@ test "every flagged boundary has a dash, and no other has" (art: AnyPicture, cur
 }
 
 // Marks only ask where the picture lies. This one is 4:3.
-fn unlit_face(columns: Int) -> Face {
-  raster = Raster { top_left: vec2(0.16, 0.12), pixel_size: 3.68 / F32(columns) }
+fn unlit_face(columns: Int, fill: Fill = 92) -> Face {
+  size = vec2(4, 3) * F32(fill) / 100
+  raster = Raster { top_left: (vec2(4, 3) - size) / 2, pixel_size: size.x / F32(columns) }
   Face { light: Image.filled_by(4, 3, (_, _) => shading.black), raster }
 }
 
@@ -107,10 +113,11 @@ fn moves(
   columns: Int,
   curve: Percent,
   flagged: [Edge],
+  fill: Fill = 92,
 ) -> List<List<List<Int>>> {
   var target = plain_screen(color, pixels)
   plain = levels(target.image.rows[0][0])
-  draw(edit target, Glass { area: screen, curve }, unlit_face(columns), flagged)
+  draw(edit target, Glass { area: screen, curve }, unlit_face(columns, fill), flagged)
   marked = target.image.rows.map(row => row.map(levels))
   List.filled_by(3, gun => marked.map(row => row.map(pixel => pixel[gun] - plain[gun])))
 }
@@ -156,12 +163,19 @@ fn worst_square(moved: [List<Int>], min_side: Int) -> F64 {
   worst
 }
 
-fn expect_colors_show(color: u32, pixels: Int, columns: Int, curve: Percent, flagged: [Edge]) {
+fn expect_colors_show(
+  color: u32,
+  pixels: Int,
+  columns: Int,
+  curve: Percent,
+  flagged: [Edge],
+  fill: Fill = 92,
+) {
   // The picture's pixels are smallest in its corners.
-  (glass, face) = (Glass { area: screen, curve }, unlit_face(columns))
+  (glass, face) = (Glass { area: screen, curve }, unlit_face(columns, fill))
   four_across = (glass.place_of(face, vec2(4, 0)) - glass.place_of(face, vec2(0, 0))).x
   min_side = max(16, round_down(four_across * F32(pixels) / screen.size.x))
-  for moved in moves(color, pixels, columns, curve, flagged) {
+  for moved in moves(color, pixels, columns, curve, flagged, fill) {
     expect worst_square(moved, min_side) <= 50
   }
 }
@@ -187,10 +201,11 @@ test "marks move no square's average color by more than 50" (
   columns: Columns,
   curve: Percent,
   crowds: List<Crowd>,
+  fill: Fill,
 ) {
   set_time_limit(120s)
   flagged = edges_where(columns, (x, y) => crowds.any(crowd => crowd.has(columns, x, y)))
-  expect_colors_show(color, pixels, columns, curve, flagged)
+  expect_colors_show(color, pixels, columns, curve, flagged, fill)
 }
 
 test "clumps of marks don't add up to too much in the corners of a larger square" {

@@ -2,7 +2,7 @@ import shading { vec2 }
 import ./details
 import ./image { Rect }
 import ./samples { AnyPicture, AnySet, is_same_light, picture_of }
-import ./television { BeamWidth, Pattern }
+import ./television { BeamWidth, Misalignment, Pattern }
 
 test "a picture is centered with square pixels, whatever its shape and fill" (fill: Fill) {
   size = point(each(1, 32, 500), each(1, 24, 500))
@@ -10,6 +10,25 @@ test "a picture is centered with square pixels, whatever its shape and fill" (fi
   expect (raster.to_face(size / 2) - vec2(200, 150)).length() < 0.01
   margin = min(raster.top_left.x / 400, raster.top_left.y / 300)
   expect margin.is_near(F32(100 - fill) / 200, 0.0001)
+}
+
+// So smear, beam width and misalignment are measured in the picture's pixels, and dots aren't.
+test "a fill of 50 is like a picture with a black border at 100, on the very same dots" {
+  // A pixel is 16 texels in both, so that no place is rounded.
+  set = Television {
+    name: "A",
+    pattern: each(Pattern.all),
+    dot_groups: 16,
+    sharpness: each(0, 70),
+    beam_width: each(10, 300),
+    misalignment: Misalignment { right: 0.5, down: -1.25 },
+  }
+
+  rows: List<Text> = ["WR.BCW", "GWWY.M", "W.W.RG"]
+  border = List.filled(3, ".".repeat(12))
+  bordered = picture_of(border + rows.map(row => "...{row}...") + border)
+  expect scan(picture_of(rows), Television { ..set, fill: 50 }).light
+    == scan(bordered, Television { ..set, fill: 100 }).light
 }
 
 test "yellow lights the red and green dots in full, and no others" (pattern: Pattern) {
