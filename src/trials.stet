@@ -9,6 +9,8 @@ import ./tube
 pub type Trial = sharpness | beam | misalignment | glow | dots
 
 fn Trial.applied_to(self, set: Television) -> Television {
+  claim result.fill == set.fill  // Every trial shows the picture at the set's own size.
+
   match self {
     :sharpness => Television { ..set, sharpness: 100 }
     :beam => Television { ..set, beam_width: max(set.beam_width / 2, 10) }
