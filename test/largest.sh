@@ -1,5 +1,6 @@
 #!/bin/sh
-# Runs a large picture through the finest dots and the widest beam, and through a tall tower.
+# Runs a large picture through the finest dots and the widest beam, at the usual fill and at
+# both ends of its range, and through a tall tower.
 # Then runs twenty parts through all five trials, the last of which has the finest dots.
 set -eu
 
@@ -14,6 +15,12 @@ awk 'BEGIN {
 "$PROGRAM" plan out.ppm --pixels 4000 --contrast 50 > report
 grep -q '^1. Finest: blurs 306,\{0,1\}720 details$' report
 [ "$(head -n 2 out.ppm | tail -n 1 | cut -d ' ' -f 1)" = 4000 ]
+
+for fill in 50 100; do
+  { cat plan; echo "fill $fill"; } > filled
+  "$PROGRAM" filled out.ppm --pixels 4000 --contrast 50 > report
+  grep -q '^1. Finest: blurs 306,720 details$' report
+done
 
 awk 'BEGIN {
   print "picture\nW\n"
