@@ -41,3 +41,55 @@ Each of these follows the rules as they're written, and could still hurt.
 - A banner's width at fill 50, 75 and 100. It's exact on flat glass, and `curve 100` magnifies 50 to 54. The lighthouse, with and without `fill 92`, matches the build from before `fill` byte for byte.
 - As OUT: links to the plan, a second plan, a dangling link, a loop, a cut image, a file that appears during the run, a full device, and three runs at once. Also the program piped into itself.
 - Pictures of 20,000 by 5 and 2 by 20,000, and 2,001 sets, each in 6 s or less. 1920 by 1080 at `fill 100`, with 600 triads, `beam 300`, a part and `--pixels 10000`, took 28 s and 2.5 GB.
+
+## 2027-01-08, second review, at 04aec56
+
+The code is as it was for the review above, whose findings are still open.
+
+### Bug 1: plain gray comes out in dark bands on a small screen
+
+    { printf 'color g gray\npicture\n'; yes $(printf 'g%.0s' $(seq 256)) | head -192
+      printf '\nset A\ndots stripes\nbeam 30\nglow 0\n'; } > plan
+    tvglow plan tower.ppm --pixels 280
+
+**Right answer:** an even gray, as at `--pixels 400` or 2,400, where it varies down the screen by 2 at most, out of 255, once the scan lines are blurred away. Every row is the same, and stripes run unbroken down the screen. NOTES.md allows moiré for slots and triads alone. The bands are gray, so they pass rule 7's test of tint. But like the rainbow rings of an earlier ticket, they come and go with the image's size, and the artist would blame a good set for them.
+
+**What it did:** five broad, dark bands cross the screen. In column 121, green is 154 in row 117 and 135 in row 127, and that repeats every 18 rows.
+
+The bands also show:
+- with no options, if the plan goes on with `size 5` and then three more sets of `size 24`, stacked
+- with no options and no settings, on 16 stacked sets, where they're 9 levels deep
+- in a 128 by 96 picture, with `beam 20` and `glow 10` at `--pixels 280`, where they're 14 deep
+
+### Bug 2, minor: a lost report exits with 0
+
+    tvglow examples/lighthouse.txt - > tower.ppm 2> /dev/full
+
+**Right answer:** exit code 2, for a bad file. That's what `tvglow examples/lighthouse.txt tower.ppm > /dev/full` gives when the same report can't be written.
+
+**What it did:** it exits with 0, so a script can't tell that the report was lost.
+
+### Bug 3, minor: very many parts take more than ten times as long
+
+Take a 320 by 240 picture of random `W R G B .`, and ten stacked sets with `misalignment .5 0`. Give each 8 by 8 tile a `keep` line, which makes 1,200.
+
+**Right answer:** 27 s at most, since it takes 2.7 s with no parts, and README.md says "up to ten times as long" with no limit on their number. The ticket asked for that "even with twenty of them", so the owner may be content with a limit in README.md.
+
+**What it did:** it took 50 s. The first 20 parts took 10 s, and the first 300 took 19 s. A checkerboard went from 3.2 s to 34 s.
+
+### For the owner to decide
+
+NOTES.md says that the image rolls bright light off, and that this doesn't change what's flagged. Both of these follow from that, and could still hurt. Each is one set at the default `--pixels`, with the image's light averaged over the dots.
+
+1. **The report's advice can make the preview worse.** Take `color a #e4e4e4`, twelve rows of `WWWWWWWWaaaaaaaa`, `keep 4-9 8-9 Edge` and `sharpness 100`. The report says `blurs 6, or 0 with glow 0`. Typing that in removes the marks, but the image's two halves go from 192 and 182 to 146 and 143, so their contrast falls from 4 to 1. With `#bbb` and `glow 0`, the report measures 24 where the image shows 4. Should the image agree better with the report, or README.md say which to trust?
+2. **Where the dots show, bright colors change hue.** With `glow 0`, plain `orange` is (227, 174, 15) at `--pixels 200`, and an olive (145, 129, 15) at the default. `pink` goes from (227, 193, 200) to a gray (145, 137, 139). NOTES.md says only "dimmer" and "paler", and rule 7 says that the image's size never adds a color. Is olive an added color?
+
+### Tried, with nothing found
+
+- 40 spellings of a color, in CSS's notations and with odd numbers. Those that need working out (`calc`, `color-mix`, `currentcolor`) are refused with their line's number.
+- 776 dashes around lone pixels, many at the picture's corners, across fills, curves and image sizes. Each showed where a separate calculation put it. A dash 8 image pixels or more from a crowd wasn't faded, and 45 crowded screens were all still marked.
+- Rule 8 at six pixels to a group, on 96 sets, in the middle and near a corner. Rule 2 in the finished image, with `sharpness 0` and `misalignment 4 0`.
+- 150 random pictures on `dots stripes`, turned upside down with their misalignment. The report's rows were mirrored exactly.
+- Emoji, accents and a backslash as letters, a name of 100,000 characters, and 32,640 `blend` lines. The report is the same on standard error as on standard output.
+- Odd options. As OUT: a name of 255 bytes, one that isn't UTF-8, a missing folder, a private file, and `/dev/fd/3` or `/dev/stderr` open on a text file. Also the plan as both standard input and OUT.
+- One part on sets whose trials cost the most. They took up to 8.5 times as long, and 4.2 times the memory.
