@@ -59,6 +59,9 @@ fn run(options: Options) {
     last preview.make returned made and printed == made.report().trim_end()
   }
 
+  // A run that couldn't write its report doesn't succeed.
+  claim if succeeds { io.write_stdout returned _ or Stderr.write returned :done }
+
   // Standard error comes first, since any other failure is reported there.
   plan_path = options.plan.path()
   if is_redirected("/dev/stderr", plan_path) { fail PlanClash.standard_error }
