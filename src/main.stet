@@ -55,8 +55,8 @@ fn run(options: Options) {
     last preview.make returned made and printed == made.report().bytes
   }
 
-  claim before io.print_error(printed) {
-    last preview.make returned made and printed == made.report().trim_end()
+  claim before Stderr.write(printed) {
+    last preview.make returned made and printed == made.report().bytes
   }
 
   // A run that couldn't write its report doesn't succeed.
@@ -82,11 +82,12 @@ fn run(options: Options) {
   io.save_or_print(out, add => add(ppm))
 
   // The report mustn't end up inside the image.
-  if out is none {
-    io.print_error(made.report().trim_end())
-  } else {
-    io.write_stdout(made.report())
-  }
+  if out is none { write_stderr(made.report()) } else { io.write_stdout(made.report()) }
+}
+
+// `io.print_error` would ignore a write that fails.
+fn write_stderr(bytes: [u8]) {
+  if Stderr.write(bytes) is :failed(reason) { fail io.Error { path: "standard error", reason } }
 }
 
 // A terminal or a socket doesn't count, since it can carry the plan in and the report out.
