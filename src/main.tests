@@ -253,3 +253,32 @@ test "a mistake in a blend or keep line exits with 1, and names that line" with 
     expect read_file_bytes("tower.ppm") is none
   })
 }
+
+test "notes aren't replaced, though they begin with P6 or follow an image" with scenarios {
+  (name, held) = each(
+    ("notes", "P6 is the gallery room\n"),
+    ("tower.ppm", "P6\n1 1\n255\nabc\nHang this one by the door.\n"),
+  )
+
+  files: List<(Str, [u8])> = [("plan.txt", hall), (name, held)]
+  scenarios.run(main, autostart: false, files: files, () => {
+    expect is_refusal(run_command("plan.txt {name} -p 100"), name)
+    expect read_file(name) == held
+  })
+}
+
+test "an image with a comment in its header is replaced" with scenarios {
+  report = """
+    The picture is 3 by 1, with 2 details (neighbors that differ).
+    A detail is blurred if its contrast on a set is below 10.
+
+    1. Hall: keeps every detail
+
+    """
+  painted = "P6\n# Saved by a paint program\n2 1\n255\nabcdef"
+  files: List<(Str, [u8])> = [("plan.txt", hall), ("tower.ppm", painted)]
+  scenarios.run(main, autostart: false, files: files, () => {
+    expect run_command("plan.txt tower.ppm --pixels 400") == CommandResult { stdout: report }
+    expect holds_whole_image("tower.ppm", 400)
+  })
+}
