@@ -141,13 +141,12 @@ fn holds_whole_image(name: Str, width: Int) -> Bool {
 }
 
 // Any other file must be left as it was, with no new file beside it.
-fn expect_replaced_only_if_image(held: [u8]) {
-  starts = ["P6 ", "P6\t", "P6\n", "P6\r", "P6\u{b}", "P6\u{c}"]
+fn expect_replaced_only_if(is_expendable: Bool, held: [u8]) {
   files: List<(Str, [u8])> = [("plan", tiny_plan), ("notes.ppm", held)]
   scenarios.run(main, autostart: false, files: files, () => {
     names = io.list_names(".")
     ran = run_command("plan notes.ppm -p 100")
-    if held.is_empty() or starts.any(start => held.starts_with(start)) {
+    if is_expendable {
       expect ran.exit_code == 0 and holds_whole_image("notes.ppm", 100)
     } else {
       expect is_refusal(ran, "notes.ppm")
@@ -158,32 +157,79 @@ fn expect_replaced_only_if_image(held: [u8]) {
   })
 }
 
-test "a file is replaced just if it's empty or begins like a PPM image" (
+// What may stand before each number of a header.
+table Gap        | typed: Str {
+  space          | " "
+  newline        | "\n"
+  every_space    | "\t\u{b}\u{c}\r\n "
+  comment        | "\n# 1 2 3, by Zoë\n"
+  tight_comments | "#\r#P6\n"
+}
+
+type Side = Int where 1 <= it <= 4
+type MaxLevel = Int where 1 <= it <= 65535
+
+data AnyImage { gaps: (Gap, Gap, Gap), width: Side, height: Side, max_level: MaxLevel, level: u8 }
+
+fn AnyImage.file(self) -> List<u8> {
+  header = "P6{@gaps.0.typed}{@width}{@gaps.1.typed}{@height}{@gaps.2.typed}{@max_level}\n"
+  level = u8(min(Int(@level), @max_level))
+  sample: List<u8> = if @max_level < 256 { [level] } else { [0, level] }
+  concat([header, List.filled(3 * @width * @height, sample).flat_map(bytes => bytes)])
+}
+
+test "a whole image is replaced, but not once it's cut, or has anything after it" (
+  drawn: AnyImage,
+  cut: u8,
+  added: u8,
+) with scenarios {
+  set_time_limit(120s)
+  whole = drawn.file()
+  expect_replaced_only_if(true, whole)
+  expect_replaced_only_if(false, whole[..whole.size - 1 - Int(cut) % (whole.size - 1)])
+  expect_replaced_only_if(false, whole + [added])
+  expect_replaced_only_if(false, whole + whole)
+}
+
+test "a file that only begins like a PPM image isn't replaced, though an empty one is" (
   matching: u8,
   rest: List<u8>,
 ) with scenarios {
   set_time_limit(120s)
-  expect_replaced_only_if_image(concat(["P6\n"[..Int(matching % 4)], rest]))
+  held = concat(["P6\n"[..Int(matching % 4)], rest])
+  expect_replaced_only_if(held.is_empty(), held)
 }
 
-test "P6 has to be followed by white space, of any kind" with scenarios {
-  notes = "P60 is the portable on the top tier.\n"
-  expect_replaced_only_if_image(
-    each(
-      notes,
-      "",
-      "P6",
-      "P6#",
-      "P3\n",
-      "p6\n",
-      " P6\n",
-      "P6 ",
-      "P6\t",
-      "P6\r",
-      "P6\u{b}",
-      "P6\u{c}",
-    )
+test "a header may have white space of any kind, and comments of any length" with scenarios {
+  (space, comment) = (each(" ", "\t", "\r", "\u{b}", "\u{c}"), each("", "#{"x".repeat(9000)}\n"))
+  gap = comment + space
+
+  // The pixel looks like more of the header.
+  expect_replaced_only_if(true, "P6{gap}01{gap}1{gap}255{gap}{each("#a\n", "\n\n\n", "123")}")
+}
+
+test "a file with a faulty header isn't replaced" with scenarios {
+  start = each(
+    "P60 is the portable on the top tier.\n",
+    "P6",
+    "P6#",
+    "P6 ",
+    "P3\n1 1 255\n",
+    "p6\n1 1 255\n",
+    " P6\n1 1 255\n",
+    "P61 1 255\n",
+    "P6 +1 1 255\n",
+    "P6 1x1 255\n",
+    "P6 0 1 255\n",
+    "P6 1 1 0\n",
+    "P6 1 1 255x",
+    "P6 1 1 65536\nabc",
+    "P6 1 1 255#\n",
+    "P6 4294967296 4294967296 255\n",
+    "P6 18446744073709551617 1 255\n",
   )
+
+  expect_replaced_only_if(false, start + each("", "abc"))
 }
 
 test "a file that can't be read isn't replaced" with scenarios {
