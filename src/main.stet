@@ -3,6 +3,7 @@ import cli
 import io
 import system
 import ./plan { Mistake }
+import ./ppm
 import ./preview
 import ./television { Percent }
 
@@ -75,11 +76,11 @@ fn run(options: Options) {
   if out is some(path) { check_name(path, options.out.text()) }
 
   made = preview.make(parsed, options.contrast, options.pixels, has_marks: not options.no_marks)
-  ppm = made.image.ppm()
+  encoded = made.image.ppm()
 
   // This comes last, since the file may have changed while the image was being made.
   if out is some(path) { check_contents(path) }
-  io.save_or_print(out, add => add(ppm))
+  io.save_or_print(out, add => add(encoded))
 
   // The report mustn't end up inside the image.
   if out is none { write_stderr(made.report()) } else { io.write_stdout(made.report()) }
@@ -112,23 +113,42 @@ fn check_name(out: Path, name: Str) {
 fn check_contents(out: Path) {
   claim if succeeds {
     last io.stat(out) returned found
-      and if found?.kind == :file {
-        last first_bytes(out, _) returned start and is_expendable(start)
+      and if found is some(file) and file.kind == :file {
+        is_empty(out) returned true
+          or (last read_header(out) returned some(header) and is_whole_image(header, file.size))
       }
   }
 
-  if io.stat(out)?.kind != :file { return }
-  start = first_bytes(out, 3) catch e { fail Refusal.unreadable(e) }
-  if start is not [] | ['P', '6', ' ' | '\t'..='\r'] { fail Refusal.other_contents }
+  some(file) = io.stat(out) else return
+  if file.kind != :file { return }
+  may_replace = is_expendable(out, file.size) catch e { fail Refusal.unreadable(e) }
+  if not may_replace { fail Refusal.other_contents }
 }
 
-// The file is empty, or begins with P6 and then white space.
-spec fn is_expendable(start: [u8]) -> Bool {
-  start.size == 0
-    or (start.size >= 3
-      and start[0] == 'P'
-      and start[1] == '6'
-      and start[2] is 9 | 10 | 11 | 12 | 13 | 32)
+fn is_expendable(file: Path, size: Size) -> Bool {
+  is_empty(file) or (read_header(file) is some(header) and header.calls_for(size))
+}
+
+// After its header, the file has just a red, a green and a blue level for each pixel.
+spec fn is_whole_image(header: ppm.Header, file_size: Int) -> Bool {
+  bytes_per_level = if header.max_level <= 255 { 1 } else { 2 }
+  file_size == header.size + header.width * header.height * 3 * bytes_per_level
+}
+
+// This reads the file, since one in /proc has a size of 0 whatever it holds.
+fn is_empty(file: Path) -> Bool { first_bytes(file, 1).is_empty() }
+
+// The file may be huge, and so may its comments, so this reads more only while the header goes on.
+fn read_header(file: Path) -> ppm.Header? {
+  var count: Size = 256
+  loop {
+    start = first_bytes(file, count)
+    return ppm.parse_header(start) catch e {
+      if e == :malformed or start.size < count { return none }
+      count *= 2
+      continue
+    }
+  }
 }
 
 fn first_bytes(file: Path, count: Size) -> List<u8> {
