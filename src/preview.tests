@@ -351,3 +351,47 @@ test "brick that's left to blend has no marks, and its light is as it was" {
   expect made.image == make(plan.parse(brick), 10, 100, has_marks: false).image
   expect made.report().ends_with("Left to blend: 1,480 details.\n\n1. Brick: keeps every detail\n")
 }
+
+test "rows that are as fine as the texels get the same verdict on stripes" {
+  set_time_limit(120s)
+  rows = "WWWWWWWW\n........\n".repeat(200)
+  parts = "keep 159-162 4-5 Higher\nkeep 199-202 4-5 Middle"
+  set = "set Hall\ndots stripes\nsharpness 100\nglow 0\nfill 50"
+  expect report_of("picture\n{rows}\n{parts}\n{set}", 10) == """
+    The picture is 8 by 400, with 3,192 details (neighbors that differ).
+    A detail is blurred if its contrast on a set is below 10.
+
+    1. Hall: keeps every detail
+
+    Keep Higher (10 details): whole on 1 of 1 set
+
+    Keep Middle (10 details): whole on 1 of 1 set
+
+    """
+}
+
+test "fine rows on coarse stripes are kept, and show all the way down the image" {
+  set_time_limit(120s)
+  rows = "{"W".repeat(160)}\n{".".repeat(160)}\n".repeat(60)
+  typed = "picture\n{rows}\nset Hall\ndots stripes 27\nsharpness 100\nfill 50\n"
+  expect report_of(typed, 20) == """
+    The picture is 160 by 120, with 19,040 details (neighbors that differ).
+    A detail is blurred if its contrast on a set is below 20.
+
+    1. Hall: keeps every detail
+
+    """
+
+  // The picture is about 250 pixels high, so any five of them span a white row and a black one.
+  Shown { drawn, screen, .. } = show_one(typed, 1200)
+  middle = (screen.center - drawn.top_left) / drawn.pixel_size
+  levels = List.filled_by(230, y => {
+    center = vec2(middle.x, middle.y.floor() + F32(y) - 114.5)
+    drawn.image.mean_over(Rect { center, size: vec2(50, 1) }).g
+  })
+
+  for top in 0..=225 {
+    span = levels[top..top + 5]
+    expect span.any(bright => span.any(dark => bright > 1.3 * dark))
+  }
+}
