@@ -19,6 +19,7 @@ None.
 13. Neither `blend` nor `keep` changes the light. With `--no-marks` the image is the same with or without them, and `keep` lines change no mark and no set's section.
 14. One set's fill changes no other set's section, and moves no set in the tower.
 15. A set with no `fill` line is the same as one with `fill 92`.
+16. On stripes, identical rows measure alike wherever they fall. Details in one column with identical surroundings measure within 3 of each other, away from the top and the bottom, in pictures of up to 720 rows.
 
 ## Other rules
 - Contrast is a distance between colors, so red on an equally bright green has some. It's √(0.3 Δr² + 0.6 Δg² + 0.1 Δb²) of the sRGB values, in percent and rounded down.

@@ -16,19 +16,24 @@ pub table Primary | drift: F32 {
 
 pub data Sweep { lines: List<Line>, beam_width: BeamWidth, misalignment: Misalignment }
 
-// Returns one gun's mean power on a square of the screen. Over a wide white area, that's 1.
-pub fn Sweep.power(self, gun: Primary, center: Vec2, side: F32) -> F32 {
+// Returns one gun's mean power on a patch of the screen. Over a wide white area, that's 1.
+pub fn Sweep.power(self, gun: Primary, center: Vec2, size: Vec2) -> F32 {
   aim = center - vec2(@misalignment.right, @misalignment.down) * gun.drift
-  reach = 3.5 * spot_radius(@beam_width, 1) + side / 2
+
+  // A tall picture leaves most of the screen beyond the ends of its lines.
+  length = F32(@lines[0].size / samples_per_pixel)
+  if not (-size.x < aim.x + F32(blanking) < length + size.x) { return 0 }
+
+  reach = 3.5 * spot_radius(@beam_width, 1) + size.y / 2
   var total: F32 = 0
   for row in max(round_up(aim.y - 0.5 - reach), 0)..min(
     round_up(aim.y - 0.5 + reach),
     @lines.size,
   ) {
-    brightness = mean_brightness(@lines[row], gun, aim.x, side)
+    brightness = mean_brightness(@lines[row], gun, aim.x, size.x)
     if brightness > 0 {
       distance = aim.y - (F32(row) + 0.5)
-      total += brightness * spot_density(distance, side, spot_radius(@beam_width, brightness))
+      total += brightness * spot_density(distance, size.y, spot_radius(@beam_width, brightness))
     }
   }
 

@@ -1,4 +1,5 @@
 import ./image { Image, center_of }
+import ./samples
 import ./television { Television }
 import ./tube { Raster }
 
@@ -9,7 +10,7 @@ test "a cabinet holds its screen, and paints nothing outside its own block" (set
 
   var target = Canvas(Rect { ..body, size: body.size * 1.3 }, 60)
   raster = Raster { top_left: vec2(0.16, 0.12), pixel_size: 1 }
-  draw(edit target, placed, Face { light: Image.filled_by(4, 3, (_, _) => gray(0.5)), raster })
+  draw(edit target, placed, samples.face_of(Image.filled_by(4, 3, (_, _) => gray(0.5)), raster))
   for y, row in target.image.rows {
     for x, light in row {
       depth = canvas.depth_inside(body, 0, target.top_left + center_of(x, y) * target.pixel_size)

@@ -2,6 +2,7 @@ import colors
 import ./afar
 import ./image { Image, point, round_down }
 import ./picture
+import ./samples
 import ./television { BeamWidth, Fill, Misalignment, Pattern, Television }
 import ./tube { Raster }
 
@@ -54,7 +55,7 @@ test "curved glass draws back from the corners, and flat glass doesn't" {
 // The rim only asks where the picture starts. This face has a texel for each unit of `screen`.
 fn face_with(margin: Vec2) -> Face {
   raster = Raster { top_left: margin, pixel_size: 1 }
-  Face { light: Image.filled_by(160, 120, (_, _) => shading.black), raster }
+  samples.face_of(Image.filled_by(160, 120, (_, _) => shading.black), raster)
 }
 
 test "the rim clears the picture's corner, and is squared off no more than that takes" {

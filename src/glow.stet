@@ -18,22 +18,36 @@ const halo_share: F32 = 0.3
 // The halo's standard deviation, as a share of the screen's width.
 const halo_radius: F32 = 0.018
 
-pub fn add(edit face: Image, glow: Percent) {
-  if glow == 0 { return }
+// `groups` has the scattered light, with a pixel for each group of dots in each row of texels.
+pub type Glow { groups: Image, share: F32 }
+
+// Returns the glow that it added, if any.
+pub fn add(edit face: Image, glow: Percent) -> Glow? {
+  if glow == 0 { return none }
   near = blur_down(group_means(face), near_weights, spacing: 1)
   bell = bell_weights(halo_radius * F32(near.width()))
   halo = blur_down(blur_across(near, bell), bell, spacing: group_width)
-  share = most_scattered * F32(glow) / 100
-  face.rows.parallel_each((y, edit row) => {
-    groups = List.filled_by(near.width(), x => near.rows[y][x].mix(halo.rows[y][x], halo_share))
-
-    // Each color goes back to where `group_means` took it from. This starts a dot left of the face.
-    spread = List.filled_by(row.size + 2 * dot_width, x => light_at(groups, x - dot_width))
-    for x, edit light in row {
-      scattered = rgb(spread[x + 2 * dot_width].r, spread[x + dot_width].g, spread[x].b)
-      light = light.mix(scattered, share)
-    }
+  groups = Image.filled_by(near.width(), near.height(), (x, y) => {
+    near.rows[y][x].mix(halo.rows[y][x], halo_share)
   })
+
+  added = Glow { groups, share: most_scattered * F32(glow) / 100 }
+  face.rows.parallel_each((y, edit row) => added.add_to(edit row, F32(y), 1))
+  added
+}
+
+// `row` has the light of the dots on a level strip of the face.
+pub fn Glow.add_to(self, edit row: [Rgb], top: F32, height: F32) {
+  // A thin strip's glow is blended from the two nearest rows of texels, but by the rim there's one.
+  middle = (top + height / 2).clamp(0.5, F32(@groups.height()) - 0.5)
+  groups = window.merge_rows(@groups, window.box(middle - height / 2, height))
+
+  // Each color goes back to where `group_means` took it from. This starts a dot left of the face.
+  spread = List.filled_by(row.size + 2 * dot_width, x => light_at(groups, x - dot_width))
+  for x, edit light in row {
+    scattered = rgb(spread[x + 2 * dot_width].r, spread[x + dot_width].g, spread[x].b)
+    light = light.mix(scattered, @share)
+  }
 }
 
 // Shrinks each row to a pixel for each group of dots. Red is taken from a dot further left than

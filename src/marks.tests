@@ -32,7 +32,7 @@ fn two_pixels(glass: Glass, face: Face, red: Cell, green: Cell) -> Canvas {
   })
 
   var target = Canvas(screen, 240)
-  glass.draw(edit target, Face { light, raster: face.raster })
+  glass.draw(edit target, Face { ..face, light })
   target
 }
 
@@ -96,7 +96,7 @@ test "every flagged boundary has a dash, and no other has" (
 fn unlit_face(columns: Int, fill: Fill = 92) -> Face {
   size = vec2(4, 3) * F32(fill) / 100
   raster = Raster { top_left: (vec2(4, 3) - size) / 2, pixel_size: size.x / F32(columns) }
-  Face { light: Image.filled_by(4, 3, (_, _) => shading.black), raster }
+  samples.face_of(Image.filled_by(4, 3, (_, _) => shading.black), raster)
 }
 
 fn plain_screen(color: u32, pixels: Int) -> Canvas {

@@ -1,5 +1,6 @@
 // The colored dots on the inside of the glass. They're laid out on a grid of texels, and no texel
 // is shared between two dots.
+import parallel
 import shading { Rgb, rgb }
 import ./beam { Primary }
 import ./image { Image }
@@ -53,11 +54,26 @@ pub fn light_dots(
   height: Int,
   power: pure fn(Primary, Int, Int) -> F32,
 ) -> Image {
+  Image {
+    rows: parallel.filled_by(
+      height,
+      y => light_row(pattern, width, y, (gun, x) => power(gun, x, y)),
+    ),
+  }
+}
+
+// The same, for row `y` alone.
+pub fn light_row(
+  pattern: Pattern,
+  width: Int,
+  y: Int,
+  power: pure fn(Primary, Int) -> F32,
+) -> List<Rgb> {
   // A set makes up for what its mask blocks, so that all patterns are equally bright from afar.
   gain = 1 / coverage(pattern)
-  Image.filled_by(width, height, (x, y) => {
+  List.filled_by(width, x => {
     dot = dot_at(pattern, x, y) else return shading.black
-    emit(dot, gain * power(dot, x, y))
+    emit(dot, gain * power(dot, x))
   })
 }
 

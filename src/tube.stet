@@ -1,14 +1,14 @@
 // Shows a picture on one set's tube. The face is still flat here, and its resolution depends only
 // on the set, so what's measured on it doesn't change with the size of the output.
 import colors { Color }
-import shading { Vec2 }
+import shading { Rgb, Vec2, vec2 }
 import ./beam { Sweep }
-import ./glow
-import ./image { Image, center_of, point }
+import ./glow { Glow }
+import ./image { Image, center_of, point, round_down }
 import ./phosphor { group_width }
 import ./picture { Picture }
 import ./signal
-import ./television { Fill, Television }
+import ./television { Fill, Pattern, Television }
 import ./viewer
 
 // Where the picture lies on a face, in texels.
@@ -17,7 +17,28 @@ pub data Raster { top_left: Vec2, pixel_size: F32 }
 pub fn Raster.to_face(self, place: Vec2) -> Vec2 { @top_left + place * @pixel_size }
 pub fn Raster.to_picture(self, place: Vec2) -> Vec2 { (place - @top_left) / @pixel_size }
 
-pub data Face { light: Image, raster: Raster }
+// `light` has each texel's mean. Scan lines can be finer than that, so a face also keeps what lit
+// it, for `strip`.
+pub data Face { light: Image, raster: Raster, pattern: Pattern, sweep: Sweep, glow: Glow? = none }
+
+// The mean light on a level strip of the face, for each column of texels. On slots and triads, a
+// strip has to lie within one row of texels.
+pub fn Face.strip(self, top: F32, height: F32) -> List<Rgb> {
+  var row = @scan_strip(top, height)
+  if @glow is some(scattered) { scattered.add_to(edit row, top, height) }
+  row
+}
+
+fn Face.scan_strip(self, top: F32, height: F32) -> List<Rgb> {
+  claim every x, light in result {
+    phosphor.is_own_color(light, phosphor.dot_at(@pattern, x, round_down(top + height / 2)))
+  }
+
+  (middle, patch) = (top + height / 2, vec2(1, height) / @raster.pixel_size)
+  phosphor.light_row(@pattern, @light.width(), round_down(middle), (gun, x) => {
+    @sweep.power(gun, @raster.to_picture(vec2(F32(x) + 0.5, middle)), patch)
+  })
+}
 
 fn fit(picture_size: Vec2, face_size: Vec2, fill: Fill) -> Raster {
   pixel_size = F32(fill) / 100 * min(face_size.x / picture_size.x, face_size.y / picture_size.y)
@@ -29,11 +50,11 @@ pub data Showing { face: Face, seen: List<List<Color>> }
 
 pub fn show(picture: Picture, set: Television) -> Showing {
   // Colors are measured on the very light that's returned to be drawn.
-  claim result.seen == viewer.see(picture, result.face, set.pattern)
+  claim result.seen == viewer.see(picture, result.face)
 
   var face = scan(picture, set)
-  glow.add(edit face.light, set.glow)
-  seen = viewer.see(picture, face, set.pattern)
+  face.glow = glow.add(edit face.light, set.glow)
+  seen = viewer.see(picture, face)
   Showing { face, seen }
 }
 
@@ -52,6 +73,7 @@ pub proof fn looks_are_not_measured(picture: Picture, a: Television, b: Televisi
 
 // Returns the light of the dots alone, before any glow.
 fn scan(picture: Picture, set: Television) -> Face {
+  claim result.pattern == set.pattern
   claim every y, row in result.light.rows {
     every x, light in row {
       phosphor.is_own_color(light, phosphor.dot_at(set.pattern, x, y))
@@ -68,8 +90,8 @@ fn scan(picture: Picture, set: Television) -> Face {
   }
 
   light = phosphor.light_dots(set.pattern, width, height, (gun, x, y) => {
-    sweep.power(gun, raster.to_picture(center_of(x, y)), 1 / raster.pixel_size)
+    sweep.power(gun, raster.to_picture(center_of(x, y)), vec2(1, 1) / raster.pixel_size)
   })
 
-  Face { light, raster }
+  Face { light, raster, pattern: set.pattern, sweep }
 }

@@ -45,6 +45,31 @@ test "with no glow, the face that's drawn is just the dots" (art: AnyPicture, dr
   expect show(art.picture(), set).face == scan(art.picture(), set)
 }
 
+type StripCount = Int where 1 <= it <= 5
+
+test "a texel's light is the mean of its strips'" (
+  art: AnyPicture,
+  drawn: AnySet,
+  count: StripCount,
+) {
+  set_time_limit(120s)
+  (face, height) = (show(art.picture(), drawn.set()).face, 1 / F32(count))
+
+  // A beam is cut off at 0.2% of its peak, and that can fall between a texel's strips. This is the
+  // most that two white beams give there.
+  tails = 2 / F32(drawn.set().beam_width)
+  for y in 0..face.light.height() by 7 {
+    var left_over = copy face.light.rows[y]
+    for at in 0..count {
+      for x, light in face.strip(F32(y) + F32(at) * height, height) {
+        left_over[x] -= light * height
+      }
+    }
+
+    expect left_over.all(light => light.r.abs() + light.g.abs() + light.b.abs() < tails)
+  }
+}
+
 // A picture that's black, but for one row.
 fn lone_row(letters: Str, row: Int, height: Int) -> Picture {
   var rows = List.filled(height, ".".repeat(letters.size))
@@ -83,7 +108,7 @@ test "smear at either end of a row stays on that scan line, and at that end" (
   art = lone_row(letters, row, 9)
 
   // In the picture's pixels, smear fades out within 12, and a beam within 1.5 of its widths.
-  Face { light: dots, raster } = scan(art, set)
+  Face { light: dots, raster, .. } = scan(art, set)
   reach = vec2(2 + 12, 1.5 * F32(set.beam_width) / 100) + vec2(1, 1) / raster.pixel_size
   shift = vec2(set.misalignment.right, set.misalignment.down)
   for y, texels in dots.rows {
@@ -113,7 +138,7 @@ test "smear at either end of a row stays on that scan line, and at that end" (
 test "a softer set's smear reaches further along the lit face" (pattern: Pattern) {
   trails = [100, 50, 0].map(sharpness => {
     set = Television { name: "A", pattern, dot_groups: 20, sharpness }
-    Face { light, raster } = scan(lone_row(".WW...", 1, 3), set)
+    Face { light, raster, .. } = scan(lone_row(".WW...", 1, 3), set)
     light.mean_over(Rect { center: raster.to_face(vec2(3.8, 1.5)), size: vec2(24, 24) }).g
   })
 
@@ -124,7 +149,7 @@ test "a softer set's smear reaches further along the lit face" (pattern: Pattern
 fn line_spread(level: u8, beam_width: BeamWidth) -> F32 {
   palette = Map.of_pairs([('.', colors.rgb(0, 0, 0)), ('o', colors.rgb(level, level, level))])
   set = Television { name: "A", pattern: :stripes, dot_groups: 16, beam_width }
-  Face { light, raster } = scan(picture.parse([".", "o", "."], palette), set)
+  Face { light, raster, .. } = scan(picture.parse([".", "o", "."], palette), set)
   weighted = Image.filled_by(light.width(), light.height(), (x, y) => {
     light.rows[y][x] * (raster.to_picture(center_of(x, y)).y - 1.5).powi(2)
   })

@@ -5,19 +5,24 @@ import parallel
 import ./image
 import ./phosphor
 import ./picture { Picture }
-import ./television { Pattern }
 import ./tube { Face }
 import ./window { weighted_mean }
 
 // Returns a color for each pixel, row by row.
-pub fn see(picture: Picture, face: Face, pattern: Pattern) -> List<List<Color>> {
+pub fn see(picture: Picture, face: Face) -> List<List<Color>> {
   (corner, size) = (face.raster.top_left, face.raster.pixel_size)
   columns = List.filled_by(picture.width(), column => {
     window.box(corner.x + F32(column) * size, size, phosphor.group_width)
   })
 
   parallel.filled_by(picture.height(), row => {
-    down = window.box(corner.y + F32(row) * size, size, phosphor.repeat_height(pattern))
-    columns.map(across => image.to_color(weighted_mean(face.light, across, down)))
+    top = corner.y + F32(row) * size
+    if face.pattern == :stripes {
+      // Nothing divides a stripe, so where a row falls on the texels mustn't count.
+      window.means_along(face.strip(top, size), columns).map(image.to_color)
+    } else {
+      down = window.box(top, size, phosphor.repeat_height(face.pattern))
+      columns.map(across => image.to_color(weighted_mean(face.light, across, down)))
+    }
   })
 }

@@ -1,6 +1,6 @@
 import ./details
 import ./samples { AnyPicture, AnySet }
-import ./television { BeamWidth, Television }
+import ./television { BeamWidth, Pattern, Television }
 
 // Returns the colors that are seen in the middle of a picture of one color.
 fn flat_area(typed: Color, pattern: Pattern, beam_width: BeamWidth) -> List<List<Color>> {

@@ -57,14 +57,23 @@ pub fn weighted_mean(source: Image, across: Window, down: Window) -> Rgb {
 // The weighted means for a row of windows. They share the sums down each column, which is faster,
 // and keeps an F32 total from losing count over millions of pixels.
 pub fn weighted_means(source: Image, columns: [Window], down: Window) -> List<Rgb> {
+  means_along(merge_rows(source, down), columns)
+}
+
+pub fn means_along(take line: List<Rgb>, columns: [Window]) -> List<Rgb> {
+  (merged, only_row) = (Image { rows: [line] }, box(0, 1))
+  columns.map(across => weighted_mean(merged, across, only_row))
+}
+
+// The weighted mean of each column.
+pub fn merge_rows(source: Image, down: Window) -> List<Rgb> {
   var line = List.filled(source.width(), shading.black)
   for y in max(down.first, 0)..min(down.end(), source.height()) {
     weight = down.weights[y - down.first]
     for x, light in source.rows[y] { line[x] += light * weight }
   }
 
-  (merged, only_row) = (Image { rows: [line] }, box(0, 1))
-  columns.map(across => weighted_mean(merged, across, only_row))
+  line
 }
 
 fn Window.end(self) -> Int { @first + @weights.size }
