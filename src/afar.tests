@@ -11,7 +11,10 @@ fn deviation(drawn: Canvas, screen: Rect, dot_groups: Int) -> F32 {
 
 // The blurred color at an offset from the screen's center, which runs from -1 to 1 each way.
 pub fn color_at(drawn: Canvas, screen: Rect, dot_groups: Int, offset: Vec2) -> Color {
-  radius = deviation(drawn, screen, dot_groups)
+  blurred(drawn, screen, deviation(drawn, screen, dot_groups), offset)
+}
+
+fn blurred(drawn: Canvas, screen: Rect, radius: F32, offset: Vec2) -> Color {
   center = (screen.center + offset.times(screen.size) / 2 - drawn.top_left) / drawn.pixel_size
   var light = shading.black, total: F32 = 0
   for y in round_down(center.y - 4 * radius)..round_up(center.y + 4 * radius) {
@@ -49,6 +52,30 @@ pub fn worst_tint(drawn: Canvas, screen: Rect, dot_groups: Int, fill: Int = 92) 
       offset = point(x, y).times(vec2(reach / 9, 0.13 * scale))
       if is_in_gleam(offset) { continue }
       worst = max(worst, tint(color_at(drawn, screen, dot_groups, offset)))
+    }
+  }
+
+  worst
+}
+
+// The most that red, green or blue varies down a picture, away from its edges and the gleam. The
+// blur is at least one of its rows, so scan lines merge too.
+pub fn worst_band(drawn: Canvas, screen: Rect, dot_groups: Int, rows: Int, fill: Int = 92) -> Int {
+  (share, height) = (F32(fill) / 100, screen.size.y / drawn.pixel_size)
+  row = share * height / F32(rows)
+  radius = max(deviation(drawn, screen, dot_groups), row)
+
+  // An edge reaches in by the blur, the widest beam and the glow.
+  steps = round_down((0.45 * share * height - 4 * radius - 3 * row) / radius)
+  var worst = 0
+  for x in [F32(0.2), 0.3] {
+    column = List.filled_by(max(2 * steps + 1, 1), at => {
+      blurred(drawn, screen, radius, vec2(x * share, F32(at - steps) * radius * 2 / height))
+    })
+
+    for levels in [column.map(Color.red), column.map(Color.green), column.map(Color.blue)] {
+      in_order = levels.sorted()
+      worst = max(worst, Int(in_order[levels.size - 1] - in_order[0]))
     }
   }
 

@@ -395,3 +395,20 @@ test "fine rows on coarse stripes are kept, and show all the way down the image"
     expect span.any(bright => span.any(dark => bright > 1.3 * dark))
   }
 }
+
+test "plain gray has no bands on stripes" {
+  set_time_limit(120s)
+  (width, height, settings, pixels) =
+    each((256, 192, "beam 30\nglow 0", 280), (200, 150, "beam 10\nglow 10", 2400))
+
+  rows = "{"g".repeat(width)}\n".repeat(height)
+  shown = show_one("color g gray\npicture\n{rows}\nset Hall\ndots stripes\n{settings}", pixels)
+  expect afar.worst_band(shown.drawn, shown.screen, shown.dot_groups, height) <= 4
+  expect shown.report == """
+    The picture is {width} by {height}, with 0 details (neighbors that differ).
+    A detail is blurred if its contrast on a set is below 10.
+
+    1. Hall: keeps every detail
+
+    """
+}
