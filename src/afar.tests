@@ -66,11 +66,13 @@ pub fn worst_band(drawn: Canvas, screen: Rect, dot_groups: Int, rows: Int, fill:
   radius = max(deviation(drawn, screen, dot_groups), row)
 
   // An edge reaches in by the blur, the widest beam and the glow.
-  steps = round_down((0.45 * share * height - 4 * radius - 3 * row) / radius)
+  steps = max(round_down((0.45 * share * height - 4 * radius - 3 * row) / radius), 0)
+  step = 2 * radius / height
   var worst = 0
-  for x in [F32(0.2), 0.3] {
-    column = List.filled_by(max(2 * steps + 1, 1), at => {
-      blurred(drawn, screen, radius, vec2(x * share, F32(at - steps) * radius * 2 / height))
+  for across in 0..6 {
+    x = shading.mix(0.2 * share, F32(steps) * step, F32(across) / 6)
+    column = List.filled_by(2 * steps + 1, at => {
+      blurred(drawn, screen, radius, vec2(x, F32(at - steps) * step))
     })
 
     for levels in [column.map(Color.red), column.map(Color.green), column.map(Color.blue)] {
