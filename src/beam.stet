@@ -6,6 +6,7 @@ import ./image { round_down, round_up }
 import ./levels
 import ./signal { Line, blanking, samples_per_pixel }
 import ./television { BeamWidth, Misalignment }
+import ./window { share_below }
 
 // Each primary has its own gun and its own phosphor. `drift` is its share of the misalignment.
 pub table Primary | drift: F32 {
@@ -40,6 +41,9 @@ pub fn Sweep.power(self, gun: Primary, center: Vec2, size: Vec2) -> F32 {
   total
 }
 
+// The standard deviation of the faintest spot, which is the smallest.
+pub fn Sweep.min_spot_radius(self) -> F32 { spot_radius(@beam_width, 0) }
+
 // The spot is a bell curve, and this is its standard deviation. The faintest spot is half as wide
 // as the brightest.
 fn spot_radius(beam_width: BeamWidth, brightness: F32) -> F32 {
@@ -52,8 +56,6 @@ fn spot_radius(beam_width: BeamWidth, brightness: F32) -> F32 {
 fn spot_density(distance: F32, band: F32, radius: F32) -> F32 {
   (share_below((distance + band / 2) / radius) - share_below((distance - band / 2) / radius)) / band
 }
-
-fn share_below(deviations: F32) -> F32 { F32(0.5 + 0.5 * (F64(deviations) / F64(2).sqrt()).erf()) }
 
 fn mean_brightness(line: Line, gun: Primary, x: F32, length: F32) -> F32 {
   readings = round_up(length * F32(samples_per_pixel))

@@ -65,7 +65,7 @@ fn Glass.corner_radius(self, face: Face) -> F32 {
 pub fn Glass.draw(self, edit target: Canvas, face: Face) {
   (pixel_size, face_size) = (target.pixel_size, face.light.size())
   texels_per_pixel = pixel_size * face_size.x / @area.size.x
-  exposed = film.expose(face.light, texels_per_pixel)
+  exposed = film.expose(face, texels_per_pixel)
   target.paint(@area, (place, under) => {
     offset = @look_through(place)
     center = (offset + vec2(1, 1)).times(face_size) / 2

@@ -21,6 +21,25 @@ pub fn box(start: F32, length: F32, repeat: Int = 1) -> Window {
   Window { first, weights }
 }
 
+// A bell curve is cut off this many standard deviations from its center.
+pub const bell_reach: F32 = 4
+
+// A bell curve, whose standard deviation is `radius`.
+pub fn bell(center: F32, radius: F32) -> Window {
+  first = round_down(center - bell_reach * radius)
+  weights = List.filled_by(round_up(center + bell_reach * radius) - first, at => {
+    from = F32(first + at) - center
+    share_below((from + 1) / radius) - share_below(from / radius)
+  })
+
+  Window { first, weights }
+}
+
+// How much of a bell curve lies below a place.
+pub fn share_below(deviations: F32) -> F32 {
+  F32(0.5 + 0.5 * (F64(deviations) / F64(2).sqrt()).erf())
+}
+
 // For one of a line of samples that are `spacing` apart. It keeps the detail that they can hold,
 // and takes out finer patterns, which would beat against them.
 pub fn cubic(center: F32, spacing: F32) -> Window {
