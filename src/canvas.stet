@@ -26,6 +26,23 @@ pub fn Canvas.paint(edit self, area: Rect, shade: pure fn(Vec2, Rgb) -> Rgb) {
   })
 }
 
+// Paints a new canvas on the same grid, with the pixels that touch the area and one more all round.
+pub fn Canvas.sample(self, area: Rect, shade: pure fn(Vec2) -> Rgb) -> Canvas {
+  ((left, top), (right, bottom)) = (@pixel_at(area.top_left()), @pixel_at(area.bottom_right()))
+  top_left = @top_left + point(left - 1, top - 1) * @pixel_size
+  painted = Image.filled_by(right - left + 3, bottom - top + 3, (x, y) => {
+    shade(top_left + center_of(x, y) * @pixel_size)
+  })
+
+  Canvas { image: painted, top_left, pixel_size: @pixel_size }
+}
+
+// The column and the row that a place is in.
+pub fn Canvas.pixel_at(self, place: Vec2) -> (Int, Int) {
+  pixel = (place - @top_left) / @pixel_size
+  (round_down(pixel.x), round_down(pixel.y))
+}
+
 // Copies the pixels that touch an area.
 pub fn Canvas.crop(self, area: Rect) -> Image {
   ((left, right), (top, bottom)) = @pixels_of(area)

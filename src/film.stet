@@ -3,7 +3,7 @@
 // The pixels fall unevenly on the red, green and blue dots, and on the scan lines. So the face is
 // first exposed onto grains that treat them all alike, and each pixel is a smooth mean of those.
 import parallel
-import shading { Rgb, Vec2, exp, vec2 }
+import shading { Rgb, Vec2, exp, saturate, vec2 }
 import ./image { Image, Rect, round_down, round_up }
 import ./phosphor { dot_width, group_width }
 import ./tube { Face }
@@ -113,10 +113,21 @@ fn bloom_strips(
 // brightest light off, where a file would cut it.
 fn roll_off(light: F32) -> F32 { 1 - exp(-1.6 * light) }
 
-// The light for the pixel that covers this part of the face.
+// The light for the pixel that covers this part of the face. It overshoots a little at a hard edge.
 pub fn Film.light_for(self, pixel: Rect) -> Rgb {
   across = window.cubic(pixel.center.x / @grain_size.x, pixel.size.x / @grain_size.x)
   down = window.cubic(pixel.center.y / @grain_size.y, pixel.size.y / @grain_size.y)
-  light = weighted_mean(@grains, across, down)
-  light.map(shading.saturate)  // A cubic overshoots a little at a hard edge.
+  weighted_mean(@grains, across, down)
+}
+
+// Brings a pixel's light into the range that a file can hold. How much overshoot there is to cut
+// depends on where the pixels fall, which would make bands, so each passes it on to its neighbors.
+pub fn settle(pixels: Image, x: Int, y: Int) -> Rgb {
+  var light = pixels.rows[y][x]
+  for (column, row) in [(x - 1, y), (x + 1, y), (x, y - 1), (x, y + 1)] {
+    neighbor = pixels.rows[row][column]
+    light += (neighbor - neighbor.map(saturate)) / 4
+  }
+
+  light.map(saturate)
 }

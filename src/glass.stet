@@ -66,11 +66,15 @@ pub fn Glass.draw(self, edit target: Canvas, face: Face) {
   (pixel_size, face_size) = (target.pixel_size, face.light.size())
   texels_per_pixel = pixel_size * face_size.x / @area.size.x
   exposed = film.expose(face, texels_per_pixel)
+  lit = target.sample(@area, place => {
+    center = (@look_through(place) + vec2(1, 1)).times(face_size) / 2
+    exposed.light_for(Rect { center, size: @slope(place) * texels_per_pixel })
+  })
+
   target.paint(@area, (place, under) => {
-    offset = @look_through(place)
-    center = (offset + vec2(1, 1)).times(face_size) / 2
-    light = exposed.light_for(Rect { center, size: @slope(place) * texels_per_pixel })
-    under.mix(light + reflection(offset), coverage(@depth(face, place), pixel_size))
+    (x, y) = lit.pixel_at(place)
+    light = film.settle(lit.image, x, y) + reflection(@look_through(place))
+    under.mix(light, coverage(@depth(face, place), pixel_size))
   })
 }
 
