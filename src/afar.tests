@@ -1,6 +1,6 @@
 // Helpers that look at a drawn screen from so far away that its dots merge.
 import colors { Color }
-import shading { Vec2, exp, vec2 }
+import shading { Rgb, Vec2, exp, vec2 }
 import ./canvas { Canvas }
 import ./image { Rect, center_of, point, round_down, round_up }
 
@@ -11,10 +11,10 @@ fn deviation(drawn: Canvas, screen: Rect, dot_groups: Int) -> F32 {
 
 // The blurred color at an offset from the screen's center, which runs from -1 to 1 each way.
 pub fn color_at(drawn: Canvas, screen: Rect, dot_groups: Int, offset: Vec2) -> Color {
-  blurred(drawn, screen, deviation(drawn, screen, dot_groups), offset)
+  image.to_color(blurred(drawn, screen, deviation(drawn, screen, dot_groups), offset))
 }
 
-fn blurred(drawn: Canvas, screen: Rect, radius: F32, offset: Vec2) -> Color {
+fn blurred(drawn: Canvas, screen: Rect, radius: F32, offset: Vec2) -> Rgb {
   center = (screen.center + offset.times(screen.size) / 2 - drawn.top_left) / drawn.pixel_size
   var light = shading.black, total: F32 = 0
   for y in round_down(center.y - 4 * radius)..round_up(center.y + 4 * radius) {
@@ -27,7 +27,7 @@ fn blurred(drawn: Canvas, screen: Rect, radius: F32, offset: Vec2) -> Color {
     }
   }
 
-  image.to_color(light / total)
+  light / total
 }
 
 // The room's light is a little blue, and gleams in an oval at the upper left.
@@ -72,7 +72,7 @@ pub fn worst_band(drawn: Canvas, screen: Rect, dot_groups: Int, rows: Int, fill:
   for across in 0..6 {
     x = shading.mix(0.2 * share, F32(steps) * step, F32(across) / 6)
     column = List.filled_by(2 * steps + 1, at => {
-      blurred(drawn, screen, radius, vec2(x, F32(at - steps) * step))
+      image.to_color(blurred(drawn, screen, radius, vec2(x, F32(at - steps) * step)))
     })
 
     for levels in [column.map(Color.red), column.map(Color.green), column.map(Color.blue)] {
@@ -83,3 +83,18 @@ pub fn worst_band(drawn: Canvas, screen: Rect, dot_groups: Int, rows: Int, fill:
 
   worst
 }
+
+// The light in the middle of a screen, averaged over its dots and scan lines.
+pub fn mean_light(drawn: Canvas, screen: Rect) -> Rgb {
+  blurred(drawn, screen, screen.size.x / drawn.pixel_size / 14, vec2(0, 0))
+}
+
+// The most that red, green or blue differs, out of 255, once the dimmer light is scaled until
+// their strongest primaries match.
+pub fn hue_change(a: Rgb, b: Rgb) -> F32 {
+  level = max(strongest(a), strongest(b))
+  change = (a * (level / strongest(a))).to_srgb() - (b * (level / strongest(b))).to_srgb()
+  255 * strongest(change.map(F32.abs))
+}
+
+fn strongest(light: Rgb) -> F32 { max(light.r, max(light.g, light.b)) }

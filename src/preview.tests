@@ -412,3 +412,22 @@ test "plain gray has no bands on stripes" {
 
     """
 }
+
+test "pink stays pink where the dots show" {
+  set_time_limit(120s)
+  rows = "pppppppppppppppp\n".repeat(12)
+  typed = "picture\n{rows}\nset Hall\nglow 0\ncurve 0\ncabinet black\ncolor p "
+  (small, large) = (show_one("{typed}pink", 200), show_one("{typed}pink", 2400))
+  unlit = show_one("{typed}black", 200).mean_light()
+  expect afar.hue_change(small.mean_light() - unlit, large.mean_light() - unlit) <= 10
+  expect afar.hue_change(small.mean_light(), shading.srgb(0xe3c1c8)) <= 2
+  expect large.report == """
+    The picture is 16 by 12, with 0 details (neighbors that differ).
+    A detail is blurred if its contrast on a set is below 10.
+
+    1. Hall: keeps every detail
+
+    """
+}
+
+fn Shown.mean_light(self) -> shading.Rgb { afar.mean_light(@drawn, @screen) }
