@@ -246,6 +246,43 @@ test "slots and triads get no bands but their own" {
   expect worst_band(128, 73, set, each(50, 100, 200, 600)) <= 4
 }
 
+// With fewer, the middle of a small picture is mostly its edges.
+type HueRows = Int where 12 <= it <= 90
+type HueDots = Int where 14 <= it <= 40
+
+test "a plain color has one hue on any set, at any size" (
+  any_set: samples.AnySet,
+  dot_groups: HueDots,
+  darkness: (u8, u8, u8),
+  rows: HueRows,
+  pixels: FewPixels,
+) {
+  set_time_limit(240s)
+  color = colors.rgb(255 - darkness.0, 255 - darkness.1, 255 - darkness.2)
+  if color == colors.rgb(0, 0, 0) { return }  // Black has no hue.
+
+  set = Television { ..any_set.set(), dot_groups }
+  letters = List.filled(rows, "o".repeat(rows * 4 / 3))
+  art = picture.parse(letters.map(row => row[..]), Map.of_pairs([('o', color)]))
+  face = tube.show(art, set).face
+  unlit = afar.mean_light(drawn(plain_face(0, 3, set), set.curve, 40), screen)
+  lights = [40, pixels, 7 * dot_groups].map(size => {
+    afar.mean_light(drawn(face, set.curve, size), screen) - unlit
+  })
+
+  for at, light in lights { expect afar.hue_change(light, lights[(at + 1) % 3]) <= 10 }
+}
+
+test "a gray row takes no hue from the bright red rows beside it" {
+  var palette = picture.standard_palette
+  palette['o'] = colors.rgb(128, 128, 128)
+  set = Television { ..crisp, pattern: each(Pattern.all), dot_groups: 40, beam_width: 50 }
+  shown = drawn(tube.show(picture.parse(["RRRR", "oooo", "RRRR"], palette), set).face, 0, 320)
+  for y in [F32(-0.1), 0, 0.1] {
+    expect afar.tint(afar.color_at(shown, screen, set.dot_groups, vec2(0, y))) <= 5
+  }
+}
+
 // The middle of a screen, which is clear of the picture's edges and the gleam.
 fn middle(face: Face, pixels: Int, curve: Percent = 0) -> Image {
   whole = drawn(face, curve, pixels).image
