@@ -21,6 +21,7 @@ None.
 15. A set with no `fill` line is the same as one with `fill 92`.
 16. On stripes, identical rows measure alike wherever they fall. Details in one column with identical surroundings measure within 3 of each other, away from the top and the bottom, in pictures of up to 720 rows.
 17. The size of the image never adds bands that the set wouldn't show. Blur the light as rule 7 does, or by one of the picture's rows if that's more. Plain gray on stripes then varies by 4 at most down the screen, away from the edges and the gleam, in pictures of up to 720 rows.
+18. The size of the image never changes a plain color's hue. Average its light over the dots and scan lines, less the unlit screen's, at any two sizes, and scale the dimmer until their strongest primaries match. Red, green and blue then agree within 10, out of 255, for any dots and glow, at `beam 60` or wider.
 
 ## Other rules
 - Contrast is a distance between colors, so red on an equally bright green has some. It's √(0.3 Δr² + 0.6 Δg² + 0.1 Δb²) of the sRGB values, in percent and rounded down.
@@ -35,7 +36,7 @@ None.
 - Screens are 4:3. The picture is centered, with square pixels, and takes the set's `fill` of the width or the height, whichever it reaches first. Light that's smeared, misaligned or spread past the rim is lost, so at `fill 100` the outermost pixels may measure darker.
 - Where the screen's round corners would hide some of the picture, they're made just square enough to show it all (rule 5). The picture is never shrunk to fit them.
 - A beam that's thinner than the slots or triads makes moiré, which counts in what's measured. Those bands are the set's own (rule 17), though the roll-off makes them deeper at some image sizes than at others.
-- The image rolls the brightest light off, as film does. So a screen looks dimmer, and its bright colors paler, where its dots show than where they merge.
+- The image rolls the brightest light off, as film does. So bright colors are paler than they were typed, alike at every size, and a screen looks dimmer where its dots show than where they merge.
 - Each tier stands on a board, and a short set below the top tier stands on a crate. Nothing checks that the tower would balance.
 - Labels are in capitals, with ? for a character that the font lacks. The report has the name as typed.
 - Giving a set the same setting twice, or a letter two colors, is a mistake. A `color` line may replace a standard letter's color.

@@ -3,7 +3,8 @@
 // The pixels fall unevenly on the red, green and blue dots, and on the scan lines. So the face is
 // first exposed onto grains that treat them all alike, and each pixel is a smooth mean of those.
 import parallel
-import shading { Rgb, Vec2, exp, saturate, vec2 }
+import shading { Rgb, Vec2, saturate, vec2 }
+import ./highlights { Patches }
 import ./image { Image, Rect, round_down, round_up }
 import ./phosphor { dot_width, group_width }
 import ./tube { Face }
@@ -43,15 +44,25 @@ pub fn expose(face: Face, pixel_size: F32) -> Film {
 
   grain_size = vec2(grain_width, pixel_size / grain_rows_per_pixel)
   columns = grain_centers(face.light.width(), grain_size.x)
-    .map(x => { window.box(x - bloom_across / 2, bloom_across) })
+    .map(x => window.box(x - bloom_across / 2, bloom_across))
 
   rows = bloom_rows(face, columns, grain_centers(face.light.height(), grain_size.y), bloom)
   var grains = Image { rows }
-  grains.rows.parallel_each((_, edit row) => {
-    for edit light in row { light = light.map(roll_off) }
-  })
-
+  highlights.roll_off(edit grains, patches_of(face, grain_size, bloom))
   Film { grains, grain_size }
+}
+
+// A patch has one row of the picture, or as many as the bloom merges.
+fn patches_of(face: Face, grain_size: Vec2, bloom: F32) -> Patches {
+  (top, row) = (face.raster.top_left.y, face.raster.pixel_size)
+  height = row * (bloom / row).ceil()
+  grains_per_dot = max(round_down(F32(dot_width) / grain_size.x + 0.5), 1)
+  Patches {
+    width: grains_per_dot,
+    span: grains_per_dot * phosphor.repeat_width(face.pattern) / dot_width,
+    top: (top - height * (top / height).ceil()) / grain_size.y,
+    height: height / grain_size.y,
+  }
 }
 
 fn grain_centers(texels: Int, grain_size: F32) -> List<F32> {
@@ -108,10 +119,6 @@ fn bloom_strips(
   for batch in take batches { rows.append(batch) }
   rows
 }
-
-// A dot is several times brighter than the white that it adds up to. As film does, this rolls the
-// brightest light off, where a file would cut it.
-fn roll_off(light: F32) -> F32 { 1 - exp(-1.6 * light) }
 
 // The light for the pixel that covers this part of the face. It overshoots a little at a hard edge.
 pub fn Film.light_for(self, pixel: Rect) -> Rgb {

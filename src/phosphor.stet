@@ -17,6 +17,12 @@ pub table repeat_height(pattern: Pattern) -> Int {
   :triads  => dot_width
 }
 
+// A row of texels repeats after this many.
+pub table repeat_width(pattern: Pattern) -> Int {
+  :stripes or :triads => group_width
+  :slots              => 2 * group_width
+}
+
 // Returns none for the black between the dots.
 pub fn dot_at(pattern: Pattern, x: Int, y: Int) -> Primary? {
   match pattern {

@@ -17,6 +17,10 @@ expect sketch(:triads, each(0, 3)) == ".RR..GG..BB..RR..GG..BB."
 expect sketch(:triads, each(1, 2)) == "RRRRGGGGBBBBRRRRGGGGBBBB"
 expect sketch(:triads, each(5, 6)) == "GGBBBBRRRRGGGGBBBBRRRRGG"
 
+test "each row repeats" (pattern: Pattern, x: u8, y: u8) {
+  expect dot_at(pattern, Int(x) + repeat_width(pattern), y) == dot_at(pattern, x, y)
+}
+
 test "even beams average to white over one repeat, wherever it is" (
   pattern: Pattern,
   x: u8,
