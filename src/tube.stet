@@ -50,7 +50,7 @@ pub data Showing { face: Face, seen: List<List<Color>> }
 
 pub fn show(picture: Picture, set: Television) -> Showing {
   // Colors are measured on the very light that's returned to be drawn.
-  claim result.seen == viewer.see(picture, result.face)
+  claim result.seen == viewer.see(picture, result.face) and result.face.pattern == set.pattern
 
   var face = scan(picture, set)
   face.glow = glow.add(edit face.light, set.glow)
