@@ -8,7 +8,7 @@ None.
 2. Signal smear travels along a row, and never wraps into the next.
 3. A detail is flagged only when it differed from its neighbor originally and falls below the chosen contrast afterward. Every such detail is flagged, unless one `blend` line has both its letters.
 4. The beam widens with brightness.
-5. Every set that I describe is in the tower and shows my whole picture, and no set covers another.
+5. Every set that I describe is in the tower and shows my whole picture, and no set covers another. Light that's misaligned past the rim may be lost.
 6. A mistake in my plan is pointed out and never guessed at, and a run never overwrites my plan.
 7. The size of the image never adds a color that the set wouldn't show. Blur the image's light by a bell curve whose standard deviation is one group of dots, or two image pixels if that's more. Plain gray or white on a set with no misalignment then has red, green and blue within 5 of each other, out of 255. The picture's edges and the gleam are exempt, but not the fade that smear makes further in.
 8. I can still see the dots wherever the image has room for them, which is six pixels or more to a group. Smaller dots may fade or merge.
