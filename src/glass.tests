@@ -261,7 +261,10 @@ test "a plain color has one hue on any set, at any size" (
   color = colors.rgb(255 - darkness.0, 255 - darkness.1, 255 - darkness.2)
   if color == colors.rgb(0, 0, 0) { return }  // Black has no hue.
 
-  set = Television { ..any_set.set(), dot_groups }
+  // The rule is for beam 60 or wider. Thinner ones keep it too, if their three lines coincide.
+  var set = Television { ..any_set.set(), dot_groups }
+  if set.beam_width < 60 { set.misalignment.down = 0 }
+
   letters = List.filled(rows, "o".repeat(rows * 4 / 3))
   art = picture.parse(letters.map(row => row[..]), Map.of_pairs([('o', color)]))
   face = tube.show(art, set).face

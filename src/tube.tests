@@ -66,7 +66,9 @@ test "a texel's light is the mean of its strips'" (
       }
     }
 
-    expect left_over.all(light => light.r.abs() + light.g.abs() + light.b.abs() < tails)
+    // In the outermost rows, glow is blended with the row on one side only.
+    allowed = if y == 0 or y == face.light.height() - 1 { tails + 0.02 } else { tails }
+    expect left_over.all(light => light.r.abs() + light.g.abs() + light.b.abs() < allowed)
   }
 }
 
