@@ -24,7 +24,7 @@ test "a detail at exactly the chosen contrast is kept" {
   expect flag(art, Map(), [[gray(100), gray(150)]], 20).size == 1
 }
 
-const crisp = Television { name: "A", sharpness: 100, dot_groups: 60, glow: 0 }
+const monitor = Television { name: "A", sharpness: 100, dot_groups: 60, glow: 0 }
 fn upright_bars() -> Picture { picture.parse(List.filled(16, "W.W.W.W.W.W.W.W.")) }
 fn level_bars() -> Picture { picture.parse("WWWWWWWW\n........\n".repeat(8).lines()) }
 
@@ -33,28 +33,28 @@ fn percent_flagged(art: Picture, set: Television) -> Int {
   100 * flag(art, Map(), seen, 20).size / find(art).size
 }
 
-test "a crisp set keeps every detail" {
-  expect percent_flagged(each(upright_bars(), level_bars()), crisp) == 0
+test "a sharp set with fine dots keeps every detail" {
+  expect percent_flagged(each(upright_bars(), level_bars()), monitor) == 0
 }
 
 test "a soft signal merges columns, and not rows" {
-  soft = Television { ..crisp, sharpness: 0 }
+  soft = Television { ..monitor, sharpness: 0 }
   expect percent_flagged(upright_bars(), soft) > 80
   expect percent_flagged(level_bars(), soft) == 0
 }
 
 test "a wide beam merges rows, and not columns" {
-  wide = Television { ..crisp, beam_width: 200 }
+  wide = Television { ..monitor, beam_width: 200 }
   expect percent_flagged(level_bars(), wide) > 80
   expect percent_flagged(upright_bars(), wide) == 0
 }
 
 test "coarse dots merge what's finer than they are" {
-  expect percent_flagged(upright_bars(), Television { ..crisp, dot_groups: 12 }) > 80
+  expect percent_flagged(upright_bars(), Television { ..monitor, dot_groups: 12 }) > 80
 }
 
 test "misalignment merges red bars, and leaves green ones" {
-  skewed = Television { ..crisp, misalignment: Misalignment { right: 0.5 } }
+  skewed = Television { ..monitor, misalignment: Misalignment { right: 0.5 } }
   expect percent_flagged(picture.parse(["R.R.R."]), skewed) == 100
   expect percent_flagged(picture.parse(["G.G.G."]), skewed) == 0
 }

@@ -2,6 +2,7 @@
 import shading { vec2 }
 import ./cabinet
 import ./canvas { depth_inside }
+import ./from_plan { preview_of, report_of }
 import ./image { Rect, center_of, round_down }
 import ./plan { Plan }
 import ./preview
@@ -10,10 +11,6 @@ import ./samples { AnyPicture, AnyTiers }
 import ./television { Fill, Percent }
 import ./tower
 import ./tube
-
-fn report_of(typed: Str, min_contrast: Percent) -> Text {
-  preview.make(plan.parse(typed), min_contrast, 400, has_marks: true).report()
-}
 
 test "a banner from rim to rim keeps more, and fill 92 is the default" {
   typed = """
@@ -36,7 +33,7 @@ test "a banner from rim to rim keeps more, and fill 92 is the default" {
     dots slots 30
     fill 100
     """
-  expect report_of(typed, 20) == """
+  expect report_of(typed, 20, pixels: 400) == """
     The picture is 24 by 5, with 72 details (neighbors that differ).
     A detail is blurred if its contrast on a set is below 20.
 
@@ -82,7 +79,7 @@ test "a tall picture fills the height, and blurs when it's shrunk" {
     dots triads 32
     fill 60
     """
-  expect report_of(typed, 20) == """
+  expect report_of(typed, 20, pixels: 400) == """
     The picture is 5 by 16, with 48 details (neighbors that differ).
     A detail is blurred if its contrast on a set is below 20.
 
@@ -115,7 +112,7 @@ test "a set doesn't take the fill of the one before it" {
     sharpness 100
     dots stripes 10
     """
-  expect report_of(typed, 22) == """
+  expect report_of(typed, 22, pixels: 400) == """
     The picture is 8 by 6, with 32 details (neighbors that differ).
     A detail is blurred if its contrast on a set is below 22.
 
@@ -159,7 +156,7 @@ test "each trial uses the set's own fill" {
     dots slots 24
     fill 100
     """
-  expect report_of(typed, 10) == """
+  expect report_of(typed, 10, pixels: 400) == """
     The picture is 16 by 5, with 125 details (neighbors that differ).
     A detail is blurred if its contrast on a set is below 10.
     Left to blend: 81 details.
@@ -181,8 +178,7 @@ test "each trial uses the set's own fill" {
 
 test "fill 92 gives the same report and image as no fill line" (art: AnyPicture) {
   typed = "picture\n{art.rows().join("\n")}\n\nset A\ndots slots 12\ncurve 100\n"
-  expect preview.make(plan.parse("{typed}fill 92"), 20, 100, has_marks: true)
-    == preview.make(plan.parse(typed), 20, 100, has_marks: true)
+  expect preview_of("{typed}fill 92", 20) == preview_of(typed, 20)
 }
 
 test "one set's fill changes no other section, and nothing beyond its own screen's frame" (

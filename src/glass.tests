@@ -186,7 +186,7 @@ test "gray stays gray with four pixels to a group, and no glow" {
   expect afar.worst_tint(drawn(face, 0, each(79, 81)), screen, crisp.dot_groups) <= 5
 }
 
-fn worst_band(level: u8, rows: Int, set: Television, pixels: Int) -> Int {
+fn bands_in_gray(level: u8, rows: Int, set: Television, pixels: Int) -> Int {
   shown = drawn(plain_face(level, rows, set), set.curve, pixels)
   afar.worst_band(shown, screen, set.dot_groups, rows, set.fill)
 }
@@ -204,7 +204,7 @@ test "gray has no bands on any set with stripes, at any size" (
 ) {
   set_time_limit(240s)
   set = Television { ..any_set.set(), pattern: :stripes, dot_groups }
-  expect worst_band(255 - darkness, rows, set, pixels) <= 4
+  expect bands_in_gray(255 - darkness, rows, set, pixels) <= 4
 }
 
 const thin = Television {
@@ -230,20 +230,20 @@ test "gray has no bands where the scan lines nearly line up with the texels and 
 
 test "gray has no bands in 720 rows" {
   set_time_limit(120s)
-  expect worst_band(128, 720, Television { ..thin, dot_groups: 160, fill: 99 }, 1400) <= 4
+  expect bands_in_gray(128, 720, Television { ..thin, dot_groups: 160, fill: 99 }, 1400) <= 4
 }
 
 // Four pixels to a group and three to a row is where the most overshoot is cut off.
 test "white has no bands where its dots and its scan lines both nearly line up with the pixels" {
   set_time_limit(120s)
-  expect worst_band(255, 130, Television { ..thin, dot_groups: 130, curve: 6 }, 521) <= 4
+  expect bands_in_gray(255, 130, Television { ..thin, dot_groups: 130, curve: 6 }, 521) <= 4
 }
 
 // These scan lines are far from fitting the dots, so the set makes no broad moiré.
 test "slots and triads get no bands but their own" {
   set_time_limit(120s)
   set = Television { ..thin, pattern: each(:slots, :triads), beam_width: 20 }
-  expect worst_band(128, 73, set, each(50, 100, 200, 600)) <= 4
+  expect bands_in_gray(128, 73, set, each(50, 100, 200, 600)) <= 4
 }
 
 // With fewer, the middle of a small picture is mostly its edges.

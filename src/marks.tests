@@ -7,7 +7,7 @@ import ./tube { Raster }
 
 const screen = Rect { center: vec2(-300, 500), size: vec2(320, 240) }
 
-fn face_of(art: Picture, fill: Fill = 92) -> Face {
+fn face_showing(art: Picture, fill: Fill = 92) -> Face {
   tube.show(art, Television { name: "A", dot_groups: 16, fill }).face
 }
 
@@ -38,7 +38,7 @@ fn two_pixels(glass: Glass, face: Face, red: Cell, green: Cell) -> Canvas {
 
 test "a dash runs along the middle of the boundary that's drawn, anywhere on any glass" {
   set_time_limit(120s)
-  face = face_of(picture.parse(List.filled(6, "WWWWWWWW")))
+  face = face_showing(picture.parse(List.filled(6, "WWWWWWWW")))
   glass = Glass { area: screen, curve: each(0, 40, 100) }
   (side, right, down) = each((details.Side.right, 1, 0), (details.Side.below, 0, 1))
   cell = Cell { column: each(0, 2, 7 - right), row: each(0, 3, 5 - down) }
@@ -73,7 +73,7 @@ test "every flagged boundary has a dash, and no other has" (
   fill: Fill,
 ) {
   set_time_limit(120s)
-  (glass, face) = (Glass { area: screen, curve }, face_of(art.picture(), fill))
+  (glass, face) = (Glass { area: screen, curve }, face_showing(art.picture(), fill))
   flagged = details.find(art.picture())
   marked = marks_on_gray(glass, face, flagged, border: 3)  // The picture may end on the rim.
   for row in 0..art.height {

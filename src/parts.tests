@@ -1,17 +1,12 @@
 // These tests go from a typed plan to its report.
 import colors { Color }
+import ./from_plan { preview_of, report_of }
 import ./plan
 import ./preview { Preview }
 import ./report_model { Keep, Viewing }
 import ./samples { AnyBlends, AnyPicture, AnySet }
 import ./television { Percent, Television }
 import ./tube
-
-fn preview_of(typed: Str, min_contrast: Percent, has_marks: Bool = true) -> Preview {
-  preview.make(plan.parse(typed), min_contrast, 100, has_marks)
-}
-
-fn report_of(typed: Str, min_contrast: Percent) -> Text { preview_of(typed, min_contrast).report() }
 
 test "each part names the sets that blur it, and the setting that's to blame" {
   typed = """
@@ -264,7 +259,7 @@ fn AnyPlan.with_sets(self, lines: [Text]) -> Text {
 }
 
 fn lines_of(drawn: AnySet) -> List<Text> {
-  samples.lines_for([[Television { ..drawn.set(), name: "Set" }]])
+  samples.plan_lines([[Television { ..drawn.set(), name: "Set" }]])
 }
 
 fn AnyPlan.seen_on(self, lines: [Text]) -> List<List<Color>> {

@@ -1,5 +1,5 @@
 import ./picture { Cell }
-import ./samples { AnyPicture, AnyTiers, lines_for, tiers_of }
+import ./samples { AnyPicture, AnyTiers, plan_lines, tiers_of }
 
 const full_plan = """
   # Colors may come before the picture, or after it.
@@ -206,7 +206,7 @@ fn typed(art: AnyPicture, lines: [Text]) -> Text {
 
 test "every set that's described is read, in its own place" (art: AnyPicture, drawn: AnyTiers) {
   tiers = named_tiers(drawn)
-  expect parse(typed(art, lines_for(tiers))) == Plan { picture: art.picture(), tiers }
+  expect parse(typed(art, plan_lines(tiers))) == Plan { picture: art.picture(), tiers }
 }
 
 test "a mistake in any set is pointed out at its line" (
@@ -214,7 +214,7 @@ test "a mistake in any set is pointed out at its line" (
   drawn: AnyTiers,
   position: u8,
 ) {
-  var lines = lines_for(named_tiers(drawn))
+  var lines = plan_lines(named_tiers(drawn))
   at = Int(position) % lines.size
   (word, _) = lines[at].cut(' ')
   var slips: List<Text> = ["x{lines[at]}", word]

@@ -1,6 +1,7 @@
 import shading { vec2 }
 import ./afar
 import ./canvas { Canvas }
+import ./from_plan { Shown, dithered_brick, preview_of, report_of, show_one }
 import ./glass { Glass }
 import ./image { Rect, center_of }
 import ./picture
@@ -173,21 +174,6 @@ test "all four corners of the picture are on every screen of a tower" {
   }
 }
 
-data Shown { drawn: Canvas, screen: Rect, dot_groups: Int, report: Text }
-
-// Makes the preview of a plan that has one set.
-fn show_one(typed: Str, pixels: Int) -> Shown {
-  one_set = plan.parse(typed)
-  stacked = tower.stack(one_set.tiers)
-  made = make(one_set, 10, pixels, has_marks: true)
-  Shown {
-    drawn: Canvas { ..room.draw(stacked, pixels), image: made.image },
-    screen: cabinet.glass_of(stacked.sets[0]).area,
-    dot_groups: stacked.sets[0].set.dot_groups,
-    report: made.report(),
-  }
-}
-
 // test/gray.sh has a tower of finer dots.
 test "plain gray and white have no rainbow rings" {
   set_time_limit(120s)
@@ -273,19 +259,14 @@ test "a perfect set flags close shades, not red on an equally bright green, and 
 
 test "identical stripes get the same verdict" {
   rows = "WWWWWWWW\n........\n".repeat(30)
-  blinds = plan.parse("picture\n{rows}\nset Blinds\ndots stripes\nsharpness 100\nglow 100\n")
-  expect make(blinds, 22, 400, has_marks: true).report() == """
+  typed = "picture\n{rows}\nset Blinds\ndots stripes\nsharpness 100\nglow 100\n"
+  expect report_of(typed, 22, pixels: 400) == """
     The picture is 8 by 60, with 472 details (neighbors that differ).
     A detail is blurred if its contrast on a set is below 22.
 
     1. Blinds: keeps every detail
 
     """
-}
-
-fn dithered_brick(width: Int, height: Int) -> Text {
-  rows = "{"ac".repeat(width / 2)}\n{"ca".repeat(width / 2)}\n".repeat(height / 2)
-  "color a #b05038\ncolor c #903828\npicture\n{rows}\n"
 }
 
 test "dithered brick stays brick red under its marks" {
@@ -308,10 +289,6 @@ test "dithered brick stays brick red under its marks" {
   expect (middle.sum(color => Int(color.red())) / middle.size - 176).abs() < 50
   expect (middle.sum(color => Int(color.green())) / middle.size - 86).abs() < 50
   expect (middle.sum(color => Int(color.blue())) / middle.size - 64).abs() < 50
-}
-
-fn report_of(typed: Str, min_contrast: Percent) -> Text {
-  make(plan.parse(typed), min_contrast, 100, has_marks: true).report()
 }
 
 test "blend lines don't chain, and go by letter and not by color" {
@@ -347,8 +324,8 @@ test "blend lines don't chain, and go by letter and not by color" {
 
 test "brick that's left to blend has no marks, and its light is as it was" {
   brick = "{dithered_brick(32, 24)}set Brick\ndots slots 20\n"
-  made = make(plan.parse("{brick}blend a c"), 10, 100, has_marks: true)
-  expect made.image == make(plan.parse(brick), 10, 100, has_marks: false).image
+  made = preview_of("{brick}blend a c", 10)
+  expect made.image == preview_of(brick, 10, has_marks: false).image
   expect made.report().ends_with("Left to blend: 1,480 details.\n\n1. Brick: keeps every detail\n")
 }
 
@@ -418,9 +395,9 @@ test "pink stays pink where the dots show" {
   rows = "pppppppppppppppp\n".repeat(12)
   typed = "picture\n{rows}\nset Hall\nglow 0\ncurve 0\ncabinet black\ncolor p "
   (small, large) = (show_one("{typed}pink", 200), show_one("{typed}pink", 2400))
-  unlit = show_one("{typed}black", 200).mean_light()
-  expect afar.hue_change(small.mean_light() - unlit, large.mean_light() - unlit) <= 10
-  expect afar.hue_change(small.mean_light(), shading.srgb(0xe3c1c8)) <= 2
+  unlit = light_on(show_one("{typed}black", 200))
+  expect afar.hue_change(light_on(small) - unlit, light_on(large) - unlit) <= 10
+  expect afar.hue_change(light_on(small), shading.srgb(0xe3c1c8)) <= 2
   expect large.report == """
     The picture is 16 by 12, with 0 details (neighbors that differ).
     A detail is blurred if its contrast on a set is below 10.
@@ -430,4 +407,4 @@ test "pink stays pink where the dots show" {
     """
 }
 
-fn Shown.mean_light(self) -> shading.Rgb { afar.mean_light(@drawn, @screen) }
+fn light_on(shown: Shown) -> shading.Rgb { afar.mean_light(shown.drawn, shown.screen) }

@@ -26,7 +26,7 @@ test "the report agrees with a plain model, whatever is seen" (
 }
 
 // Each digit of `grays` is what's seen for a pixel, in steps of a little over 10 in contrast.
-fn lines_for(art: Picture, grays: [Str], min_contrast: Percent) -> Text {
+fn section_when_seen(art: Picture, grays: [Str], min_contrast: Percent) -> Text {
   seen = grays.map(row => row.bytes.map(digit => {
     level = (digit - '0') * 26
     colors.rgb(level, level, level)
@@ -36,7 +36,7 @@ fn lines_for(art: Picture, grays: [Str], min_contrast: Percent) -> Text {
 }
 
 test "the commonest pair comes first, and counts its letters either way round" {
-  expect lines_for(picture.parse(["BGW.W.RYR"]), ["005686011"], 25) == """
+  expect section_when_seen(picture.parse(["BGW.W.RYR"]), ["005686011"], 25) == """
     A: blurs 6 details
       . and W in 3 places: contrast 100 as typed, 10 at worst
       R and Y in 2 places: contrast 77 as typed, 0 at worst
@@ -46,7 +46,7 @@ test "the commonest pair comes first, and counts its letters either way round" {
 }
 
 test "pairs that tie are in reading order" {
-  expect lines_for(picture.parse(["YW.B", "RGCM"]), ["0044", "0974"], 10) == """
+  expect section_when_seen(picture.parse(["YW.B", "RGCM"]), ["0044", "0974"], 10) == """
     A: blurs 4 details
       W and Y in 1 place: contrast 31 as typed, 0 at worst
       R and Y in 1 place: contrast 77 as typed, 0 at worst
@@ -61,7 +61,7 @@ test "a detail between two rows is mapped in both, with their columns in line" {
   var palette = picture.standard_palette
   palette['█'] = colors.rgb(255, 255, 255)
   art = picture.parse(("...\n".repeat(9) + ".█.\n.W.").lines(), palette)
-  expect lines_for(art, ("000\n".repeat(9) + "909\n909").lines(), 10) == """
+  expect section_when_seen(art, ("000\n".repeat(9) + "909\n909").lines(), 10) == """
     A: blurs 1 detail
       . and █ in 1 place: contrast 100 as typed, 0 at worst
       row  9 | . |

@@ -24,7 +24,7 @@ pub type AnyTiers = List<AnyTier> where 1 <= it.size <= 3
 pub fn tiers_of(drawn: AnyTiers) -> List<Tier> { drawn.map(tier => Tier(tier.map(AnySet.set))) }
 
 // The lines of a plan that describe these sets.
-pub fn lines_for(tiers: [Tier]) -> List<Text> {
+pub fn plan_lines(tiers: [Tier]) -> List<Text> {
   var lines = List<Text>()
   for tier in tiers {
     for at, set in tier {

@@ -1,11 +1,11 @@
 import ./samples { AnySet }
 
-fn lines_for(set: Television) -> Text { Trial.all.map(trial => trial.line_for(set)).join(", ") }
+fn all_advice(set: Television) -> Text { Trial.all.map(trial => trial.line_for(set)).join(", ") }
 
-expect lines_for(Television { name: "A", beam_width: 185 })
+expect all_advice(Television { name: "A", beam_width: 185 })
   == "sharpness 100, beam 92, misalignment 0 0, glow 0, dots slots 180"
 
-expect lines_for(Television { name: "A", beam_width: 19, pattern: :triads, dot_groups: 301 })
+expect all_advice(Television { name: "A", beam_width: 19, pattern: :triads, dot_groups: 301 })
   == "sharpness 100, beam 10, misalignment 0 0, glow 0, dots triads 600"
 
 test "typing a trial's line in place of the set's own gives the set that was tried" (
@@ -13,7 +13,7 @@ test "typing a trial's line in place of the set's own gives the set that was tri
   trial: Trial,
 ) {
   set = Television { ..drawn.set(), name: "A", dot_groups: drawn.drawn.dot_groups }
-  lines = samples.lines_for([[set]]).filter(line => not line.starts_with(trial.name))
+  lines = samples.plan_lines([[set]]).filter(line => not line.starts_with(trial.name))
   typed = "picture\nW\n\n{lines.join("\n")}\n{trial.line_for(set)}"
   expect plan.parse(typed).tiers == [[trial.applied_to(set)]]
 }

@@ -1,0 +1,42 @@
+// Helpers that go from a typed plan to its preview.
+import ./cabinet
+import ./canvas { Canvas }
+import ./image { Rect }
+import ./plan
+import ./preview { Preview }
+import ./room
+import ./television { Percent }
+import ./tower
+
+pub fn preview_of(
+  typed: Str,
+  min_contrast: Percent,
+  pixels: Int = 100,
+  has_marks: Bool = true,
+) -> Preview {
+  preview.make(plan.parse(typed), min_contrast, pixels, has_marks)
+}
+
+pub fn report_of(typed: Str, min_contrast: Percent, pixels: Int = 100) -> Text {
+  preview_of(typed, min_contrast, pixels).report()
+}
+
+pub data Shown { drawn: Canvas, screen: Rect, dot_groups: Int, report: Text }
+
+// Makes the preview of a plan that has one set.
+pub fn show_one(typed: Str, pixels: Int) -> Shown {
+  one_set = plan.parse(typed)
+  stacked = tower.stack(one_set.tiers)
+  made = preview.make(one_set, 10, pixels, has_marks: true)
+  Shown {
+    drawn: Canvas { ..room.draw(stacked, pixels), image: made.image },
+    screen: cabinet.glass_of(stacked.sets[0]).area,
+    dot_groups: stacked.sets[0].set.dot_groups,
+    report: made.report(),
+  }
+}
+
+pub fn dithered_brick(width: Int, height: Int) -> Text {
+  rows = "{"ac".repeat(width / 2)}\n{"ca".repeat(width / 2)}\n".repeat(height / 2)
+  "color a #b05038\ncolor c #903828\npicture\n{rows}\n"
+}
