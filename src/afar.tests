@@ -3,6 +3,7 @@ import colors { Color }
 import shading { Rgb, Vec2, exp, vec2 }
 import ./canvas { Canvas }
 import ./image { Rect, center_of, point, round_down, round_up }
+import ./television { Fill, default_fill }
 
 // The blur's standard deviation in pixels: one group of dots, or two pixels if that's more.
 fn deviation(drawn: Canvas, screen: Rect, dot_groups: Int) -> F32 {
@@ -42,8 +43,8 @@ pub fn tint(color: Color) -> Int {
 }
 
 // Looks at a grid of places on a 4:3 picture, which leaves out the picture's edges and the gleam.
-pub fn worst_tint(drawn: Canvas, screen: Rect, dot_groups: Int, fill: Int = 92) -> Int {
-  scale = F32(fill) / 92
+pub fn worst_tint(drawn: Canvas, screen: Rect, dot_groups: Int, fill: Fill = default_fill) -> Int {
+  scale = F32(fill) / F32(default_fill)  // The grid is laid out for the default fill.
   blur = 6 * deviation(drawn, screen, dot_groups) * drawn.pixel_size / screen.size.x
   reach = max(0.8 * scale - blur, 0)  // A small picture on coarse dots leaves only its middle.
   var worst = 0
@@ -60,7 +61,13 @@ pub fn worst_tint(drawn: Canvas, screen: Rect, dot_groups: Int, fill: Int = 92) 
 
 // The most that red, green or blue varies down a picture, away from its edges and the gleam. The
 // blur is at least one of its rows, so scan lines merge too.
-pub fn worst_band(drawn: Canvas, screen: Rect, dot_groups: Int, rows: Int, fill: Int = 92) -> Int {
+pub fn worst_band(
+  drawn: Canvas,
+  screen: Rect,
+  dot_groups: Int,
+  rows: Int,
+  fill: Fill = default_fill,
+) -> Int {
   (share, height) = (F32(fill) / 100, screen.size.y / drawn.pixel_size)
   row = share * height / F32(rows)
   radius = max(deviation(drawn, screen, dot_groups), row)

@@ -40,3 +40,14 @@ pub fn dithered_brick(width: Int, height: Int) -> Text {
   rows = "{"ac".repeat(width / 2)}\n{"ca".repeat(width / 2)}\n".repeat(height / 2)
   "color a #b05038\ncolor c #903828\npicture\n{rows}\n"
 }
+
+// What `show_one` reports for a picture of one color.
+pub fn plain_report(width: Int, height: Int, set_name: Str) -> Text {
+  """
+    The picture is {width} by {height}, with 0 details (neighbors that differ).
+    A detail is blurred if its contrast on a set is below 10.
+
+    1. {set_name}: keeps every detail
+
+    """
+}

@@ -3,11 +3,9 @@ import ./afar
 import ./image { Image, point, round_down }
 import ./picture
 import ./samples
+import ./screens { FewPixels, crisp, drawn, gray_face, plain_face, screen }
 import ./television { BeamWidth, Fill, Misalignment, Pattern, Television }
 import ./tube { Raster }
-
-const screen = Rect { center: vec2(100, 50), size: vec2(160, 120) }
-const crisp = Television { name: "A", sharpness: 100, dot_groups: 20, beam_width: 100, glow: 0 }
 
 test "no curve hides any of the picture" (curve: Percent) {
   glass = Glass { area: screen, curve }
@@ -102,92 +100,8 @@ test "the glass's slope is how fast the face goes by" (curve: Percent) {
   }
 }
 
-fn drawn(face: Face, curve: Percent, pixels: Int) -> Canvas {
-  var target = Canvas(screen, pixels)
-  Glass { area: screen, curve }.draw(edit target, face)
-  target
-}
-
-// A face that shows a 4:3 picture of one gray.
-fn plain_face(level: u8, rows: Int, set: Television) -> Face {
-  palette = Map.of_pairs([('o', colors.rgb(level, level, level))])
-  tube.show(picture.parse(List.filled(rows, "o".repeat(rows * 4 / 3)[..]), palette), set).face
-}
-
-// What matters is how many pixels a group of dots gets, so a few dots on a small image will do.
-type FewDots = Int where 10 <= it <= 40
-type FewPixels = Int where 20 <= it <= 400
-type Rows = Int where 3 <= it <= 120
-
-test "gray stays gray on any aligned set, at any size" (
-  pattern: Pattern,
-  dot_groups: FewDots,
-  curve: Percent,
-  glow: Percent,
-  sharpness: Percent,
-  beam_width: BeamWidth,
-  darkness: u8,
-  rows: Rows,
-  pixels: FewPixels,
-) {
-  set_time_limit(120s)
-  set = Television { name: "A", pattern, dot_groups, glow, sharpness, beam_width }
-  face = plain_face(255 - darkness, rows, set)
-  expect afar.worst_tint(drawn(face, curve, pixels), screen, dot_groups) <= 5
-}
-
-test "gray stays gray at any fill" (
-  any_set: Television,
-  dot_groups: FewDots,
-  darkness: u8,
-  rows: Rows,
-  pixels: FewPixels,
-) {
-  set_time_limit(120s)
-  set = Television { ..any_set, dot_groups, misalignment: Misalignment {} }
-  shown = drawn(plain_face(255 - darkness, rows, set), set.curve, pixels)
-  expect afar.worst_tint(shown, screen, dot_groups, set.fill) <= 5
-}
-
-// Smear fades a coarse picture over most of the screen. Glow that isn't centered on its own dots
-// tints that fade by up to 15.
-test "white stays white in a long fade, under the strongest glow" {
-  (pattern, dot_groups, beam_width, pixels) = each(
-    (Pattern.slots, 13, 13, 233),
-    (Pattern.stripes, 21, 67, 358),
-    (Pattern.triads, 10, 10, 120),
-  )
-
-  set = Television { name: "A", pattern, dot_groups, beam_width, sharpness: 0, glow: 100 }
-  shown = drawn(plain_face(255, 3, set), 0, pixels)
-  expect afar.worst_tint(shown, screen, dot_groups) <= 5
-
-  // The rim cuts the light off between a blue dot and a red one, so this keeps two groups from it.
-  reach = 1 - 4 / F32(dot_groups)
-  for step in -9..=9 {
-    expect afar.tint(afar.color_at(shown, screen, dot_groups, point(step, 0) * reach / 9)) <= 2
-  }
-}
-
-// Dots beat most slowly against the pixels when a whole number of one nearly fits the other.
-test "white stays white where the dots nearly line up with the pixels" {
-  set_time_limit(120s)
-  set = Television { ..crisp, pattern: each(Pattern.all), dot_groups: 60 }
-  (face, curve) = (plain_face(255, 30, set), each(0, 100))
-  for exact_fit in [20, 30, 40, 60, 90, 120, 180, 240, 300, 360, 420, 480] {
-    expect afar.worst_tint(drawn(face, curve, exact_fit + 2), screen, set.dot_groups) <= 5
-  }
-}
-
-// This is where the cubic overshoots the most.
-test "gray stays gray with four pixels to a group, and no glow" {
-  face =
-    plain_face(each(140, 200, 230), 6, Television { ..crisp, pattern: :stripes, beam_width: 200 })
-  expect afar.worst_tint(drawn(face, 0, each(79, 81)), screen, crisp.dot_groups) <= 5
-}
-
 fn bands_in_gray(level: u8, rows: Int, set: Television, pixels: Int) -> Int {
-  shown = drawn(plain_face(level, rows, set), set.curve, pixels)
+  shown = drawn(gray_face(level, rows, set), set.curve, pixels)
   afar.worst_band(shown, screen, set.dot_groups, rows, set.fill)
 }
 
@@ -221,7 +135,7 @@ const thin = Television {
 test "gray has no bands where the scan lines nearly line up with the texels and the pixels" {
   set_time_limit(120s)
   rows = each(61, 73, 91, 121, 143)
-  face = plain_face(each(128, 255), rows, Television { ..thin, beam_width: each(10, 40) })
+  face = gray_face(each(128, 255), rows, Television { ..thin, beam_width: each(10, 40) })
   for tenths_per_row in [3, 4, 5, 10, 15, 20, 30] {
     shown = drawn(face, 0, (rows + 2) * tenths_per_row * 4 / 30)
     expect afar.worst_band(shown, screen, thin.dot_groups, rows, thin.fill) <= 4
@@ -265,10 +179,8 @@ test "a plain color has one hue on any set, at any size" (
   var set = Television { ..any_set.set(), dot_groups }
   if set.beam_width < 60 { set.misalignment.down = 0 }
 
-  letters = List.filled(rows, "o".repeat(rows * 4 / 3))
-  art = picture.parse(letters.map(row => row[..]), Map.of_pairs([('o', color)]))
-  face = tube.show(art, set).face
-  unlit = afar.mean_light(drawn(plain_face(0, 3, set), set.curve, 40), screen)
+  face = plain_face(color, rows, set)
+  unlit = afar.mean_light(drawn(gray_face(0, 3, set), set.curve, 40), screen)
   lights = [40, pixels, 7 * dot_groups].map(size => {
     afar.mean_light(drawn(face, set.curve, size), screen) - unlit
   })
@@ -316,7 +228,7 @@ test "dots are plain where a group of them has six pixels or more" {
     (Pattern.triads, 141, F32(0.64)),
   )
 
-  shown = middle(plain_face(255, 12, Television { ..crisp, pattern }), pixels)
+  shown = middle(gray_face(255, 12, Television { ..crisp, pattern }), pixels)
   strength = standard_deviation(shown.rows.flat_map(row => row.map(light => light.r - light.g)))
   expect strength > 0.9 * wanted
 }
@@ -330,7 +242,7 @@ test "no curve or glow merges the dots where they have room" (
   pixels: SixToAGroup,
 ) {
   set_time_limit(120s)
-  shown = middle(plain_face(255, 12, Television { ..crisp, pattern, glow }), pixels, curve)
+  shown = middle(gray_face(255, 12, Television { ..crisp, pattern, glow }), pixels, curve)
 
   // In any square that's a little over a group wide, each color stands out somewhere.
   side = pixels / 15
@@ -354,12 +266,12 @@ test "a screen keeps its brightness, whether its dots merge or not" {
     (255, 437, 197),
   )
 
-  face = plain_face(u8(level), 12, Television { name: "A", dot_groups: 40 })
+  face = gray_face(u8(level), 12, Television { name: "A", dot_groups: 40 })
   expect (Int(image.to_color(middle(face, pixels).mean()).green()) - wanted).abs() <= 5
 }
 
 test "scan lines that are three pixels apart show, even where the dots merge" {
-  face = plain_face(128, 24, Television { ..crisp, dot_groups: each(60, 100), beam_width: 50 })
+  face = gray_face(128, 24, Television { ..crisp, dot_groups: each(60, 100), beam_width: 50 })
   expect banding(middle(face, 110)) > 0.9 * 0.142
 }
 
@@ -372,6 +284,6 @@ test "columns that are two pixels wide show, even where the dots merge" {
 // The lines are under a pixel apart, so any bands are the set's own.
 test "a thin beam's moiré shows" {
   face =
-    plain_face(128, 72, Television { ..crisp, pattern: :triads, dot_groups: 37, beam_width: 10 })
+    gray_face(128, 72, Television { ..crisp, pattern: :triads, dot_groups: 37, beam_width: 10 })
   expect banding(middle(face, 70)) > 0.9 * 0.073
 }

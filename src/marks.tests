@@ -2,12 +2,12 @@ import shading { Rgb, gray, rgb }
 import ./image { Image, Rect, center_of, round_down }
 import ./picture { Cell, Picture }
 import ./samples { AnyPicture }
-import ./television { Fill, Percent, Television }
+import ./television { Fill, Percent, Television, default_fill }
 import ./tube { Raster }
 
 const screen = Rect { center: vec2(-300, 500), size: vec2(320, 240) }
 
-fn face_showing(art: Picture, fill: Fill = 92) -> Face {
+fn face_showing(art: Picture, fill: Fill = default_fill) -> Face {
   tube.show(art, Television { name: "A", dot_groups: 16, fill }).face
 }
 
@@ -93,7 +93,7 @@ test "every flagged boundary has a dash, and no other has" (
 }
 
 // Marks only ask where the picture lies. This one is 4:3.
-fn unlit_face(columns: Int, fill: Fill = 92) -> Face {
+fn unlit_face(columns: Int, fill: Fill = default_fill) -> Face {
   size = vec2(4, 3) * F32(fill) / 100
   raster = Raster { top_left: (vec2(4, 3) - size) / 2, pixel_size: size.x / F32(columns) }
   samples.face_of(Image.filled_by(4, 3, (_, _) => shading.black), raster)
@@ -113,7 +113,7 @@ fn moves(
   columns: Int,
   curve: Percent,
   flagged: [Edge],
-  fill: Fill = 92,
+  fill: Fill = default_fill,
 ) -> List<List<List<Int>>> {
   var target = plain_screen(color, pixels)
   plain = levels(target.image.rows[0][0])
@@ -169,7 +169,7 @@ fn expect_colors_show(
   columns: Int,
   curve: Percent,
   flagged: [Edge],
-  fill: Fill = 92,
+  fill: Fill = default_fill,
 ) {
   // The picture's pixels are smallest in its corners.
   (glass, face) = (Glass { area: screen, curve }, unlit_face(columns, fill))
@@ -221,7 +221,8 @@ test "clumps of marks don't add up to too much in the corners of a larger square
 }
 
 fn full_radius(target: Canvas, columns: Int) -> F32 {
-  max(0.92 * screen.size.x / F32(columns) / 28, 0.6 * target.pixel_size)
+  picture_pixel = F32(default_fill) / 100 * screen.size.x / F32(columns)
+  max(picture_pixel / 28, 0.6 * target.pixel_size)
 }
 
 test "a lone mark is drawn in full, on a screen of any size, and beside a crowd" {

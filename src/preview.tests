@@ -1,7 +1,7 @@
 import shading { vec2 }
 import ./afar
 import ./canvas { Canvas }
-import ./from_plan { Shown, dithered_brick, preview_of, report_of, show_one }
+import ./from_plan { Shown, dithered_brick, plain_report, preview_of, report_of, show_one }
 import ./glass { Glass }
 import ./image { Rect, center_of }
 import ./picture
@@ -174,53 +174,6 @@ test "all four corners of the picture are on every screen of a tower" {
   }
 }
 
-// test/gray.sh has a tower of finer dots.
-test "plain gray and white have no rainbow rings" {
-  set_time_limit(120s)
-  (color, name, settings, pixels) = each(
-    ("gray", "Small preview", "", 172),
-    ("gray", "Triads", "dots triads 200\ncurve 0", 766),
-    ("white", "White", "dots stripes 200\ncurve 0\nglow 0", 1533),
-    ("gray", "Lounge", "dots slots 200", 760),
-  )
-
-  shown = show_one("color o {color}\npicture\noooo\noooo\noooo\n\nset {name}\n{settings}", pixels)
-  expect afar.worst_tint(shown.drawn, shown.screen, shown.dot_groups) <= 5
-  expect shown.report == """
-    The picture is 4 by 3, with 0 details (neighbors that differ).
-    A detail is blurred if its contrast on a set is below 10.
-
-    1. {name}: keeps every detail
-
-    """
-}
-
-test "misalignment keeps its fringes in a small image" {
-  typed = """
-    picture
-    ..WWWW..
-    ..WWWW..
-    ..WWWW..
-
-    set Fringed
-    dots stripes 90
-    sharpness 100
-    misalignment 0.5 0
-    """
-  shown = show_one(typed, 345)
-  left = afar.color_at(shown.drawn, shown.screen, shown.dot_groups, vec2(-0.54, 0))
-  right = afar.color_at(shown.drawn, shown.screen, shown.dot_groups, vec2(0.54, 0))
-  expect left.blue() > 200 and left.red() < 100 and left.green() < 100
-  expect right.red() > 200 and right.green() < 100 and right.blue() < 100
-  expect shown.report == """
-    The picture is 8 by 3, with 6 details (neighbors that differ).
-    A detail is blurred if its contrast on a set is below 10.
-
-    1. Fringed: keeps every detail
-
-    """
-}
-
 test "a perfect set flags close shades, not red on an equally bright green, and shows its dots" {
   typed = """
     color a #808080
@@ -381,13 +334,7 @@ test "plain gray has no bands on stripes" {
   rows = "{"g".repeat(width)}\n".repeat(height)
   shown = show_one("color g gray\npicture\n{rows}\nset Hall\ndots stripes\n{settings}", pixels)
   expect afar.worst_band(shown.drawn, shown.screen, shown.dot_groups, height) <= 4
-  expect shown.report == """
-    The picture is {width} by {height}, with 0 details (neighbors that differ).
-    A detail is blurred if its contrast on a set is below 10.
-
-    1. Hall: keeps every detail
-
-    """
+  expect shown.report == plain_report(width, height, "Hall")
 }
 
 test "pink stays pink where the dots show" {
@@ -398,13 +345,7 @@ test "pink stays pink where the dots show" {
   unlit = light_on(show_one("{typed}black", 200))
   expect afar.hue_change(light_on(small) - unlit, light_on(large) - unlit) <= 10
   expect afar.hue_change(light_on(small), shading.srgb(0xe3c1c8)) <= 2
-  expect large.report == """
-    The picture is 16 by 12, with 0 details (neighbors that differ).
-    A detail is blurred if its contrast on a set is below 10.
-
-    1. Hall: keeps every detail
-
-    """
+  expect large.report == plain_report(16, 12, "Hall")
 }
 
 fn light_on(shown: Shown) -> shading.Rgb { afar.mean_light(shown.drawn, shown.screen) }

@@ -23,6 +23,8 @@ pub data Misalignment { right: F32 = 0, down: F32 = 0 }
 
 pub const max_misalignment: F32 = 4
 
+pub const default_fill: Fill = 92
+
 pub data Television {
   name: Text,
   sharpness: Percent = 70,     // At 100 the signal isn't smeared at all.
@@ -34,7 +36,7 @@ pub data Television {
   glow: Percent = 40,
   diagonal: Diagonal = 20,  // In inches.
   cabinet: Cabinet = :wood,
-  fill: Fill = 92,  // The percentage of the screen's width or height that the picture takes.
+  fill: Fill = default_fill,  // The picture's percentage of the screen's width or height.
 }
 
 // Sets that stand side by side, from left to right.
