@@ -75,7 +75,8 @@ test "any light has the same glow, however far down the face it falls" (
   }
 }
 
-// The figures are those of the glow that the owner asked to keep, in texels.
+// Details are measured on the light after glow (rule 10 in NOTES.md), so a change to these figures
+// would change which ones are flagged. The widths are in texels.
 test "on average, a dot's glow keeps its strength and its width" {
   var stayed: F32 = 0, nearby: F32 = 0, variance = vec2(0, 0)
   for top in 174..186 {

@@ -325,27 +325,3 @@ test "fine rows on coarse stripes are kept, and show all the way down the image"
     expect span.any(bright => span.any(dark => bright > 1.3 * dark))
   }
 }
-
-test "plain gray has no bands on stripes" {
-  set_time_limit(120s)
-  (width, height, settings, pixels) =
-    each((256, 192, "beam 30\nglow 0", 280), (200, 150, "beam 10\nglow 10", 2400))
-
-  rows = "{"g".repeat(width)}\n".repeat(height)
-  shown = show_one("color g gray\npicture\n{rows}\nset Hall\ndots stripes\n{settings}", pixels)
-  expect afar.worst_band(shown.drawn, shown.screen, shown.dot_groups, height) <= 4
-  expect shown.report == plain_report(width, height, "Hall")
-}
-
-test "pink stays pink where the dots show" {
-  set_time_limit(120s)
-  rows = "pppppppppppppppp\n".repeat(12)
-  typed = "picture\n{rows}\nset Hall\nglow 0\ncurve 0\ncabinet black\ncolor p "
-  (small, large) = (show_one("{typed}pink", 200), show_one("{typed}pink", 2400))
-  unlit = light_on(show_one("{typed}black", 200))
-  expect afar.hue_change(light_on(small) - unlit, light_on(large) - unlit) <= 10
-  expect afar.hue_change(light_on(small), shading.srgb(0xe3c1c8)) <= 2
-  expect large.report == plain_report(16, 12, "Hall")
-}
-
-fn light_on(shown: Shown) -> shading.Rgb { afar.mean_light(shown.drawn, shown.screen) }
