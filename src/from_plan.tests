@@ -36,11 +36,6 @@ pub fn show_one(typed: Str, pixels: Int) -> Shown {
   }
 }
 
-pub fn dithered_brick(width: Int, height: Int) -> Text {
-  rows = "{"ac".repeat(width / 2)}\n{"ca".repeat(width / 2)}\n".repeat(height / 2)
-  "color a #b05038\ncolor c #903828\npicture\n{rows}\n"
-}
-
 // What `show_one` reports for a picture of one color.
 pub fn plain_report(width: Int, height: Int, set_name: Str) -> Text {
   """
@@ -51,3 +46,20 @@ pub fn plain_report(width: Int, height: Int, set_name: Str) -> Text {
 
     """
 }
+
+// Close shades above red and an equally bright green, on a set with no smear and no glow.
+pub const perfect_set = """
+  color a #808080
+  color b #888888
+  color r #ff0000
+  color g #009400
+  picture
+  aabb
+  rrgg
+
+  set Perfect
+  dots stripes 60
+  sharpness 100
+  beam 30
+  glow 0
+  """

@@ -1,4 +1,5 @@
 import shading { Rgb, gray, rgb }
+import ./from_plan { preview_of, show_one }
 import ./image { Image, Rect, center_of, round_down }
 import ./picture { Cell, Picture }
 import ./samples { AnyPicture }
@@ -281,4 +282,38 @@ test "a crowded area looks marked all over" {
       expect squares.any(square => square.sorted()[224] - square.sorted()[31] >= 25)
     }
   }
+}
+
+fn dithered_brick(width: Int, height: Int) -> Text {
+  rows = "{"ac".repeat(width / 2)}\n{"ca".repeat(width / 2)}\n".repeat(height / 2)
+  "color a #b05038\ncolor c #903828\npicture\n{rows}\n"
+}
+
+test "dithered brick stays brick red under its marks" {
+  shown = show_one("{dithered_brick(32, 24)}set Brick\nglow 0\n", 100)
+  var expected = """
+    The picture is 32 by 24, with 1,480 details (neighbors that differ).
+    A detail is blurred if its contrast on a set is below 10.
+
+    1. Brick: blurs 1,468 details
+      a and c in 1,468 places: contrast 10 as typed, 1 at worst
+
+    """
+  for row in 1..=24 {
+    expected.add("  row {"{row}".pad_start(2)} |{["ca", "ac"][row % 2].repeat(16)}|\n")
+  }
+
+  expect shown.report == expected
+
+  middle = shown.drawn.image.rows[38..54].flat_map(row => row[36..52].map(image.to_color))
+  expect (middle.sum(color => Int(color.red())) / middle.size - 176).abs() < 50
+  expect (middle.sum(color => Int(color.green())) / middle.size - 86).abs() < 50
+  expect (middle.sum(color => Int(color.blue())) / middle.size - 64).abs() < 50
+}
+
+test "brick that's left to blend has no marks, and its light is as it was" {
+  brick = "{dithered_brick(32, 24)}set Brick\ndots slots 20\n"
+  made = preview_of("{brick}blend a c", 10)
+  expect made.image == preview_of(brick, 10, has_marks: false).image
+  expect made.report().ends_with("Left to blend: 1,480 details.\n\n1. Brick: keeps every detail\n")
 }

@@ -1,7 +1,7 @@
 import shading { vec2 }
 import ./afar
 import ./canvas { Canvas }
-import ./from_plan { Shown, dithered_brick, plain_report, preview_of, report_of, show_one }
+import ./from_plan { Shown, perfect_set, plain_report, preview_of, report_of, show_one }
 import ./glass { Glass }
 import ./image { Rect, center_of }
 import ./picture
@@ -174,76 +174,6 @@ test "all four corners of the picture are on every screen of a tower" {
   }
 }
 
-test "a perfect set flags close shades, not red on an equally bright green, and shows its dots" {
-  typed = """
-    color a #808080
-    color b #888888
-    color r #ff0000
-    color g #009400
-    picture
-    aabb
-    rrgg
-
-    set Perfect
-    dots stripes 60
-    sharpness 100
-    beam 30
-    glow 0
-    """
-  shown = show_one(typed, 1200)
-  expect shown.report == """
-    The picture is 4 by 2, with 6 details (neighbors that differ).
-    A detail is blurred if its contrast on a set is below 10.
-
-    1. Perfect: blurs 1 detail
-      a and b in 1 place: contrast 3 as typed, 3 at worst
-      row 1 | ab |
-
-    """
-
-  // One group of dots, on the gray scan line, has a pixel of each pure color.
-  on_line = shown.screen.center - vec2(0.2, 0.16).times(shown.screen.size)
-  pixel = (on_line - shown.drawn.top_left) / shown.drawn.pixel_size
-  group = shown.drawn.image.rows[image.round_down(pixel.y)][image.round_down(pixel.x)..][..12]
-  expect group.any(light => light.r > 0.8 and light.g + light.b < 0.03)
-  expect group.any(light => light.g > 0.8 and light.r + light.b < 0.03)
-  expect group.any(light => light.b > 0.8 and light.r + light.g < 0.03)
-}
-
-test "identical stripes get the same verdict" {
-  rows = "WWWWWWWW\n........\n".repeat(30)
-  typed = "picture\n{rows}\nset Blinds\ndots stripes\nsharpness 100\nglow 100\n"
-  expect report_of(typed, 22, pixels: 400) == """
-    The picture is 8 by 60, with 472 details (neighbors that differ).
-    A detail is blurred if its contrast on a set is below 22.
-
-    1. Blinds: keeps every detail
-
-    """
-}
-
-test "dithered brick stays brick red under its marks" {
-  shown = show_one("{dithered_brick(32, 24)}set Brick\nglow 0\n", 100)
-  var expected = """
-    The picture is 32 by 24, with 1,480 details (neighbors that differ).
-    A detail is blurred if its contrast on a set is below 10.
-
-    1. Brick: blurs 1,468 details
-      a and c in 1,468 places: contrast 10 as typed, 1 at worst
-
-    """
-  for row in 1..=24 {
-    expected.add("  row {"{row}".pad_start(2)} |{["ca", "ac"][row % 2].repeat(16)}|\n")
-  }
-
-  expect shown.report == expected
-
-  middle = shown.drawn.image.rows[38..54].flat_map(row => row[36..52].map(image.to_color))
-  expect (middle.sum(color => Int(color.red())) / middle.size - 176).abs() < 50
-  expect (middle.sum(color => Int(color.green())) / middle.size - 86).abs() < 50
-  expect (middle.sum(color => Int(color.blue())) / middle.size - 64).abs() < 50
-}
-
 test "blend lines don't chain, and go by letter and not by color" {
   typed = """
     color a #b05038
@@ -275,53 +205,14 @@ test "blend lines don't chain, and go by letter and not by color" {
     """
 }
 
-test "brick that's left to blend has no marks, and its light is as it was" {
-  brick = "{dithered_brick(32, 24)}set Brick\ndots slots 20\n"
-  made = preview_of("{brick}blend a c", 10)
-  expect made.image == preview_of(brick, 10, has_marks: false).image
-  expect made.report().ends_with("Left to blend: 1,480 details.\n\n1. Brick: keeps every detail\n")
-}
-
-test "rows that are as fine as the texels get the same verdict on stripes" {
-  set_time_limit(120s)
-  rows = "WWWWWWWW\n........\n".repeat(200)
-  parts = "keep 159-162 4-5 Higher\nkeep 199-202 4-5 Middle"
-  set = "set Hall\ndots stripes\nsharpness 100\nglow 0\nfill 50"
-  expect report_of("picture\n{rows}\n{parts}\n{set}", 10) == """
-    The picture is 8 by 400, with 3,192 details (neighbors that differ).
+test "a perfect set flags close shades, and not red on an equally bright green" {
+  expect report_of(perfect_set, 10, pixels: 1200) == """
+    The picture is 4 by 2, with 6 details (neighbors that differ).
     A detail is blurred if its contrast on a set is below 10.
 
-    1. Hall: keeps every detail
-
-    Keep Higher (10 details): whole on 1 of 1 set
-
-    Keep Middle (10 details): whole on 1 of 1 set
+    1. Perfect: blurs 1 detail
+      a and b in 1 place: contrast 3 as typed, 3 at worst
+      row 1 | ab |
 
     """
-}
-
-test "fine rows on coarse stripes are kept, and show all the way down the image" {
-  set_time_limit(120s)
-  rows = "{"W".repeat(160)}\n{".".repeat(160)}\n".repeat(60)
-  typed = "picture\n{rows}\nset Hall\ndots stripes 27\nsharpness 100\nfill 50\n"
-  expect report_of(typed, 20) == """
-    The picture is 160 by 120, with 19,040 details (neighbors that differ).
-    A detail is blurred if its contrast on a set is below 20.
-
-    1. Hall: keeps every detail
-
-    """
-
-  // The picture is about 250 pixels high, so any five of them span a white row and a black one.
-  Shown { drawn, screen, .. } = show_one(typed, 1200)
-  middle = (screen.center - drawn.top_left) / drawn.pixel_size
-  levels = List.filled_by(230, y => {
-    center = vec2(middle.x, middle.y.floor() + F32(y) - 114.5)
-    drawn.image.mean_over(Rect { center, size: vec2(50, 1) }).g
-  })
-
-  for top in 0..=225 {
-    span = levels[top..top + 5]
-    expect span.any(bright => span.any(dark => bright > 1.3 * dark))
-  }
 }

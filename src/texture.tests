@@ -3,6 +3,8 @@
 //
 // A blurred or dim screen would easily pass the tests of rule 7. So these hold the dots, the scan
 // lines and the brightness close to figures that were measured on screens that meet both rules.
+import shading { vec2 }
+import ./from_plan { perfect_set, show_one }
 import ./image { Image }
 import ./picture
 import ./screens { crisp, drawn, gray_face }
@@ -39,6 +41,18 @@ test "dots are plain where a group of them has six pixels or more" {
   shown = middle(gray_face(255, 12, Television { ..crisp, pattern }), pixels)
   strength = standard_deviation(shown.rows.flat_map(row => row.map(light => light.r - light.g)))
   expect strength > 0.9 * wanted
+}
+
+test "each dot of a perfect set is drawn in its own pure color" {
+  shown = show_one(perfect_set, 1200)
+
+  // One group of dots, on the gray scan line, has a pixel of each pure color.
+  on_line = shown.screen.center - vec2(0.2, 0.16).times(shown.screen.size)
+  pixel = (on_line - shown.drawn.top_left) / shown.drawn.pixel_size
+  group = shown.drawn.image.rows[image.round_down(pixel.y)][image.round_down(pixel.x)..][..12]
+  expect group.any(light => light.r > 0.8 and light.g + light.b < 0.03)
+  expect group.any(light => light.g > 0.8 and light.r + light.b < 0.03)
+  expect group.any(light => light.b > 0.8 and light.r + light.g < 0.03)
 }
 
 type SixToAGroup = Int where 120 <= it <= 260  // For the 20 groups of `crisp`.

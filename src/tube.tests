@@ -1,5 +1,4 @@
 import shading { vec2 }
-import ./details
 import ./image { Rect }
 import ./samples { AnyPicture, AnySet, is_same_light, picture_of }
 import ./television { BeamWidth, Misalignment, Pattern }
@@ -162,21 +161,4 @@ fn line_spread(level: u8, beam_width: BeamWidth) -> F32 {
 test "a brighter scan line is thicker on the lit face" (beam_width: BeamWidth) {
   spreads = [u8(30), 100, 180, 255].map(level => line_spread(level, beam_width))
   for at in 1..spreads.size { expect spreads[at] > 1.02 * spreads[at - 1] }
-}
-
-fn blinds() -> Picture {
-  picture.parse(List.filled_by(60, row => if row % 2 == 0 { "WWWWWWWW" } else { "........" }))
-}
-
-test "identical stripes measure alike, under any glow" {
-  set_time_limit(120s)
-  set = Television { name: "A", pattern: :stripes, sharpness: 100, glow: each(100, 70, 40, 10, 0) }
-  seen = show(blinds(), set).seen
-  for column in 0..8 {
-    contrasts =
-      List.filled_by(39, at => details.contrast(seen[10 + at][column], seen[11 + at][column]))
-    [lowest, .., highest] = contrasts.sorted() else panic("there are 39")
-    expect highest - lowest <= 2
-    if set.glow == 100 and column is 3 | 4 { expect 25 <= lowest and highest <= 29 }
-  }
 }

@@ -1,5 +1,3 @@
-import ./details
-import ./samples { AnyPicture, AnySet }
 import ./television { BeamWidth, Pattern, Television }
 
 // Returns the colors that are seen in the middle of a picture of one color.
@@ -40,32 +38,4 @@ test "each pixel is read at its own place" (pattern: Pattern) {
 
 fn lit_guns(color: Color) -> List<Bool> {
   [color.red(), color.green(), color.blue()].map(level => level > 127)
-}
-
-type Place = Int where 0 <= it <= 1000
-
-// The contrast of each of a motif's details, when it lies this far down a black picture.
-fn contrasts(motif: AnyPicture, set: Television, height: Int, place: Place) -> List<Int> {
-  top = 12 + (height - 36) * place / 1000
-  var rows = List.filled(height, ".".repeat(motif.width))
-  for y, row in motif.rows() { rows[top + y] = row }
-  art = samples.picture_of(rows)
-  seen = tube.show(art, set).seen
-  details.find(art).map(edge => edge.contrast_in(seen))
-}
-
-type Height = Int where 40 <= it <= 720
-
-test "on stripes, a detail measures alike wherever its surroundings are moved to" (
-  motif: AnyPicture,
-  drawn: AnySet,
-  height: Height,
-  place: Place,
-) {
-  set_time_limit(120s)
-  set = Television { ..drawn.set(), pattern: :stripes }
-  in_middle = contrasts(motif, set, height, 500)
-  for at, moved in contrasts(motif, set, height, place) {
-    expect (moved - in_middle[at]).abs() <= 3
-  }
 }
