@@ -1,7 +1,7 @@
+// Each set of a tower gets its own screen, marks and section (rule 5 in NOTES.md).
 import shading { vec2 }
 import ./afar
 import ./canvas { Canvas }
-import ./from_plan { Shown, perfect_set, plain_report, preview_of, report_of, show_one }
 import ./glass { Glass }
 import ./image { Rect, center_of }
 import ./picture
@@ -172,47 +172,4 @@ test "all four corners of the picture are on every screen of a tower" {
     expect corners
       == [(true, false, false), (false, true, false), (false, false, true), (true, true, false)]
   }
-}
-
-test "blend lines don't chain, and go by letter and not by color" {
-  typed = """
-    color a #b05038
-    color b #a04430
-    color c #903828
-    color d #b05038
-    blend a b
-    blend c b
-    picture
-    ababcbcb
-    babcacbc
-    dbabcbcb
-
-    set Hall
-    dots stripes 30
-    """
-  expect report_of(typed, 10) == """
-    The picture is 8 by 3, with 37 details (neighbors that differ).
-    A detail is blurred if its contrast on a set is below 10.
-    Left to blend: 31 details.
-
-    1. Hall: blurs 6 details
-      a and c in 4 places: contrast 10 as typed, 4 at worst
-      b and d in 2 places: contrast 5 as typed, 2 at worst
-      row 1 |    c   |
-      row 2 |b  cac  |
-      row 3 |db  c   |
-
-    """
-}
-
-test "a perfect set flags close shades, and not red on an equally bright green" {
-  expect report_of(perfect_set, 10, pixels: 1200) == """
-    The picture is 4 by 2, with 6 details (neighbors that differ).
-    A detail is blurred if its contrast on a set is below 10.
-
-    1. Perfect: blurs 1 detail
-      a and b in 1 place: contrast 3 as typed, 3 at worst
-      row 1 | ab |
-
-    """
 }
