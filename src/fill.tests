@@ -2,7 +2,7 @@
 import shading { vec2 }
 import ./cabinet
 import ./canvas { depth_inside }
-import ./from_plan { preview_of, report_of }
+import ./from_plan { preview_of }
 import ./image { Rect, center_of, round_down }
 import ./plan { Plan }
 import ./preview

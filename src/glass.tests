@@ -1,8 +1,8 @@
-import ./image { Image, point, round_down }
+import ./image { Image, point }
 import ./picture
 import ./samples
-import ./screens { FewPixels, crisp, drawn, gray_face, plain_face, screen }
-import ./television { BeamWidth, Fill, Misalignment, Pattern, Television }
+import ./screens { crisp, drawn, screen }
+import ./television { Fill, Television }
 import ./tube { Raster }
 
 test "no curve hides any of the picture" (curve: Percent) {

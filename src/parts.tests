@@ -1,7 +1,7 @@
 // On any plan, a trial's count is what a new run gets, and neither `blend` nor `keep` changes the
 // light (rules 12 and 13 in NOTES.md).
 import colors { Color }
-import ./from_plan { preview_of, report_of }
+import ./from_plan { preview_of }
 import ./plan
 import ./preview { Preview }
 import ./report_model { Keep, Viewing }

@@ -3,7 +3,7 @@ import shading { vec2 }
 import ./afar
 import ./canvas { Canvas }
 import ./glass { Glass }
-import ./image { Rect, center_of }
+import ./image { center_of }
 import ./picture
 import ./report_model
 import ./samples { AnyBlends, AnyPicture, AnySet, AnyTiers, is_same_light, tiers_of }
