@@ -14,6 +14,8 @@ const two_sets = """
     dots triads 20
   """
 
+pub const sharp_hall = "picture\nW.W\n\nset Hall\ndots slots 20\nsharpness 100\n"
+
 // Sets up a machine that has the tool and these files.
 pub fn with_files(files: [(Str, [u8])], scene: fn()) {
   scenarios.run(main, autostart: false, files: files, scene)
@@ -133,5 +135,22 @@ test "a mistake in a blend or keep line exits with 1, and names that line" with 
     ran = run_command("plan.txt tower.ppm")
     expect ran.exit_code == 1 and ran.stdout == "" and ran.stderr.contains("line {line}:")
     expect read_file_bytes("tower.ppm") is none
+  })
+}
+
+test "a refused run names its first fault, and leaves every file as it was" with scenarios {
+  notes = "Hang it by the door.\n"
+  (typed, rest, exit_code, fault) = each(
+    ("picture\n  WW\n   WW\n\nset Hall\n", "notes", 1, "line 3"),
+    (sharp_hall, "./plan.txt", 2, "overwrite"),
+    (sharp_hall, "tower.ppm --pixels 99", 2, "pixels"),
+  )
+
+  with_files([("plan.txt", typed), ("notes", notes)], () => {
+    names = io.list_names(".")
+    ran = run_command("plan.txt {rest}")
+    expect ran.exit_code == exit_code and ran.stdout == "" and ran.stderr.contains(fault)
+    expect read_file("plan.txt") == typed and read_file("notes") == notes
+    expect io.list_names(".") == names
   })
 }

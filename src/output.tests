@@ -3,7 +3,7 @@
 import file_details
 import io
 import server/scenarios { CommandResult, read_file, read_file_bytes, run_command, write_file }
-import ./main { holds_whole_image, with_files, with_plans }
+import ./main { holds_whole_image, sharp_hall, with_files, with_plans }
 
 const tiny_plan = "picture\nW\n\nset A\ndots slots 10"
 const old_image = "P6\n1 1\n255\nabc"
@@ -79,7 +79,7 @@ test "notes aren't replaced, though they begin with P6 or follow an image" with 
   })
 }
 
-test "an image with a comment in its header is replaced" with scenarios {
+test "an image with a comment in its header, or two bytes a level, is replaced" with scenarios {
   report = """
     The picture is 3 by 1, with 2 details (neighbors that differ).
     A detail is blurred if its contrast on a set is below 10.
@@ -87,8 +87,12 @@ test "an image with a comment in its header is replaced" with scenarios {
     1. Hall: keeps every detail
 
     """
-  painted = "P6\n# Saved by a paint program\n2 1\n255\nabcdef"
-  with_files([("plan.txt", hall), ("tower.ppm", painted)], () => {
+  (typed, held) = each(
+    (hall, "P6\n# Saved by a paint program\n2 1\n255\nabcdef"),
+    (sharp_hall, "P6\n1 1\n65535\naabbcc"),
+  )
+
+  with_files([("plan.txt", typed), ("tower.ppm", held)], () => {
     expect run_command("plan.txt tower.ppm --pixels 400") == CommandResult { stdout: report }
     expect holds_whole_image("tower.ppm", 400)
   })
