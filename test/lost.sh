@@ -4,10 +4,6 @@ set -eu
 
 printf 'picture\nW.W\n\nset A\ndots slots 10\n' > plan
 
-code=0
-"$PROGRAM" --pixels 100 plan - > tower.ppm 2> /dev/full || code=$?
-[ $code = 2 ]
-
 # Descriptor 4 is a pipe that nobody reads any more.
 mkfifo pipe
 exec 3<> pipe 4> pipe 3<&-

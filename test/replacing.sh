@@ -1,5 +1,6 @@
 #!/bin/sh
 # A file that isn't an image is never replaced, however OUT leads to it.
+# stdout.sh has the names of standard output.
 set -eu
 
 printf 'picture\nW.W\n\nset A\ndots slots 10\n' > plan
@@ -18,24 +19,13 @@ for name in mine soft twice.ppm hard /dev/fd/3; do
   grep PPM errors | grep -q $name
 done
 
-# Standard output is added to, whichever of its names OUT has.
-for name in - /dev/stdout mine soft; do
-  cp plan mine
-  "$PROGRAM" --pixels 100 plan $name >> mine 2> errors
-  cat plan image.ppm | cmp - mine
-  cmp report errors
-done
-
 # A link to an old image is followed.
 printf 'P6\n1 1\n255\nabc' > old.ppm
 ln -s old.ppm latest
 "$PROGRAM" --pixels 100 plan latest > output
 cmp old.ppm image.ppm
 
-# Streams, pipes and devices are never read, and their names may end in anything.
-ln -s /dev/stdout stream.svg
-"$PROGRAM" --pixels 100 plan stream.svg 2> errors | cmp - image.ppm
-
+# Other streams, pipes and devices are never read, and their names may end in anything.
 "$PROGRAM" --pixels 100 plan /dev/null | cmp - report
 
 for name in /dev/stderr /dev/fd/3; do

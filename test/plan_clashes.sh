@@ -1,10 +1,22 @@
 #!/bin/sh
-# A run leaves its plan as it was, even if the shell points one of its streams at the plan.
+# A run leaves its plan as it was, even if OUT or one of the run's streams leads to the plan.
 set -eu
 
 printf 'picture\nW.W\n\nset A\ndots slots 10\n' > original
-
 cp original plan
+ln -s plan soft
+ln plan hard
+
+# The plan isn't overwritten by another of its names.
+for name in soft hard; do
+  code=0
+  "$PROGRAM" plan "$name" 2> errors || code=$?
+  [ $code = 2 ]
+  grep -qx 'tvglow: the image would overwrite the plan' errors
+  cmp plan original
+done
+
+# Nor is it written to by a stream that the shell points at it.
 code=0
 "$PROGRAM" --pixels 100 plan - >> plan 2> errors || code=$?
 cmp plan original
@@ -14,8 +26,6 @@ grep -qx 'tvglow: standard output is redirected to the plan' errors
 # That holds for the image, the report and the message about a mistake, by any name of the plan.
 # `>` isn't here, since the shell empties the file before the program starts.
 { cat original; echo 'beam wide'; } > mistaken
-ln -s plan soft
-ln plan hard
 for text in original mistaken; do
   for out in out.ppm - /dev/stdout /dev/stderr; do
     for name in plan soft hard; do
