@@ -1,16 +1,19 @@
 // Typed plans, each with the report that it gives, word for word. They go from a set's section to
 // `blend`, `keep` and `fill`. report.tests, parts.tests and fill.tests try those on any plan.
-import server/scenarios { CommandResult, run_command }
+import server/scenarios { run_command }
 import ./from_plan { perfect_set, report_of }
 import ./main { holds_whole_image, with_files }
 
-// Runs the real main, which has to leave a whole image too.
-fn expect_run(typed: Str, options: Str, report: Str) {
+// Runs the real main, which has to succeed quietly and leave a whole image.
+fn printed_for(typed: Str, options: Str) -> Text {
+  var printed = ""
   with_files([("plan.txt", typed)], () => {
-    expect run_command("plan.txt tower.ppm --pixels 400 {options}")
-      == CommandResult { stdout: report }
-    expect holds_whole_image("tower.ppm", 400)
+    ran = run_command("plan.txt tower.ppm --pixels 400 {options}")
+    expect ran.exit_code == 0 and ran.stderr == "" and holds_whole_image("tower.ppm", 400)
+    printed = ran.stdout
   })
+
+  printed
 }
 
 test "a plan may have CRLF, any script, loose spacing and its colors last" with scenarios {
@@ -27,20 +30,16 @@ test "a plan may have CRLF, any script, loose spacing and its colors last" with 
     color █ white
 
     """
-  expect_run(
-    typed.replace("\n", "\r\n"),
-    "",
+  expect printed_for(typed.replace("\n", "\r\n"), "") == """
+    The picture is 4 by 2, with 5 details (neighbors that differ).
+    A detail is blurred if its contrast on a set is below 10.
+
+    1. Zoë's Sony #2: blurs 1 detail
+      R and r in 1 place: contrast 1 as typed, 1 at worst
+      row 1 |  R |
+      row 2 |  r |
+
     """
-      The picture is 4 by 2, with 5 details (neighbors that differ).
-      A detail is blurred if its contrast on a set is below 10.
-
-      1. Zoë's Sony #2: blurs 1 detail
-        R and r in 1 place: contrast 1 as typed, 1 at worst
-        row 1 |  R |
-        row 2 |  r |
-
-      """,
-  )
 }
 
 test "at a contrast of 100 every detail blurs, and the rows' numbers line up" with scenarios {
@@ -62,27 +61,23 @@ test "at a contrast of 100 every detail blurs, and the rows' numbers line up" wi
     dots stripes 24
     sharpness 100
     """
-  expect_run(
-    typed,
-    "--contrast 100 --no-marks",
+  expect printed_for(typed, "--contrast 100 --no-marks") == """
+    The picture is 4 by 11, with 11 details (neighbors that differ).
+    A detail is blurred if its contrast on a set is below 100.
+
+    1. Hall: blurs 11 details
+      . and B in 4 places: contrast 31 as typed, 22 at worst
+      . and Y in 2 places: contrast 94 as typed, 52 at worst
+      . and R in 2 places: contrast 54 as typed, 37 at worst
+      B and Y in 1 place: contrast 100 as typed, 63 at worst
+      R and Y in 1 place: contrast 77 as typed, 48 at worst
+      B and R in 1 place: contrast 63 as typed, 40 at worst
+      row  8 | .. |
+      row  9 |.YB.|
+      row 10 |.RB.|
+      row 11 | .. |
+
     """
-      The picture is 4 by 11, with 11 details (neighbors that differ).
-      A detail is blurred if its contrast on a set is below 100.
-
-      1. Hall: blurs 11 details
-        . and B in 4 places: contrast 31 as typed, 22 at worst
-        . and Y in 2 places: contrast 94 as typed, 52 at worst
-        . and R in 2 places: contrast 54 as typed, 37 at worst
-        B and Y in 1 place: contrast 100 as typed, 63 at worst
-        R and Y in 1 place: contrast 77 as typed, 48 at worst
-        B and R in 1 place: contrast 63 as typed, 40 at worst
-        row  8 | .. |
-        row  9 |.YB.|
-        row 10 |.RB.|
-        row 11 | .. |
-
-      """,
-  )
 }
 
 test "at a contrast of 0 even the worst set keeps every detail" with scenarios {
@@ -100,19 +95,15 @@ test "at a contrast of 0 even the worst set keeps every detail" with scenarios {
     dots triads 10
     glow 100
     """
-  expect_run(
-    typed,
-    "--contrast 0",
+  expect printed_for(typed, "--contrast 0") == """
+    The picture is 4 by 2, with 10 details (neighbors that differ).
+    A detail is blurred if its contrast on a set is below 0.
+
+    1. Worst: keeps every detail
+
+    Keep Faint (10 details): whole on 1 of 1 set
+
     """
-      The picture is 4 by 2, with 10 details (neighbors that differ).
-      A detail is blurred if its contrast on a set is below 0.
-
-      1. Worst: keeps every detail
-
-      Keep Faint (10 details): whole on 1 of 1 set
-
-      """,
-  )
 }
 
 test "a detail that misalignment has only moved is flagged" with scenarios {
@@ -133,24 +124,20 @@ test "a detail that misalignment has only moved is flagged" with scenarios {
     dots stripes 27
     misalignment 3 0
     """
-  expect_run(
-    typed,
-    "",
+  expect printed_for(typed, "") == """
+    The picture is 9 by 7, with 4 details (neighbors that differ).
+    A detail is blurred if its contrast on a set is below 10.
+
+    1. Shifted: blurs 4 details
+      . and R in 4 places: contrast 54 as typed, 0 at worst
+      row 3 |    .    |
+      row 4 |   .R.   |
+      row 5 |    .    |
+
+    Keep Spark (4 details): whole on 0 of 1 set
+      1. Shifted: blurs 4, or 0 with misalignment 0 0
+
     """
-      The picture is 9 by 7, with 4 details (neighbors that differ).
-      A detail is blurred if its contrast on a set is below 10.
-
-      1. Shifted: blurs 4 details
-        . and R in 4 places: contrast 54 as typed, 0 at worst
-        row 3 |    .    |
-        row 4 |   .R.   |
-        row 5 |    .    |
-
-      Keep Spark (4 details): whole on 0 of 1 set
-        1. Shifted: blurs 4, or 0 with misalignment 0 0
-
-      """,
-  )
 }
 
 test "a perfect set flags close shades, and not red on an equally bright green" {
