@@ -2,7 +2,8 @@
 import colors { Color }
 import shading { Rgb, Vec2, exp, vec2 }
 import ./canvas { Canvas }
-import ./image { Rect, center_of, point, round_down, round_up }
+import ./geometry { Rect, center_of, point, round_down, round_up }
+import ./image
 import ./television { Fill, default_fill }
 
 // The blur's standard deviation in pixels: one group of dots, or two pixels if that's more.

@@ -2,7 +2,7 @@
 // of the picture, from its top left corner.
 import colors { Color }
 import shading { Vec2, vec2 }
-import ./image { round_down, round_up }
+import ./geometry { round_down, round_up }
 import ./levels
 import ./signal { Line, blanking, samples_per_pixel }
 import ./television { BeamWidth, Misalignment }

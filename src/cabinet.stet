@@ -1,8 +1,8 @@
 // Draws the box around a screen.
 import shading { Vec2, exp, gray, smoothstep, srgb, vec2 }
 import ./canvas { Canvas, coverage }
+import ./geometry { Rect }
 import ./glass { Glass }
-import ./image { Rect }
 import ./room
 import ./television { Cabinet }
 import ./tower { Placed }

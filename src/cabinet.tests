@@ -1,4 +1,5 @@
-import ./image { Image, center_of }
+import ./geometry { center_of }
+import ./image { Image }
 import ./samples
 import ./television { Television }
 import ./tube { Raster }

@@ -1,6 +1,7 @@
 // Paints smooth-edged shapes on an image, in the tower's units and not in pixels.
 import shading { Rgb, Vec2, saturate, vec2 }
-import ./image { Image, Rect, center_of, point, round_down, round_up }
+import ./geometry { Rect, center_of, point, round_down, round_up }
+import ./image { Image }
 
 pub data Canvas { image: Image, top_left: Vec2, pixel_size: F32 }
 

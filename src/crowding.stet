@@ -4,7 +4,8 @@
 // down, out of 255. Lengths are in pixels of the image.
 import parallel
 import shading { Rgb, Vec2 }
-import ./image { Image, round_down }
+import ./geometry { round_down }
+import ./image { Image }
 import ./levels
 import ./window
 

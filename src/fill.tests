@@ -3,7 +3,7 @@ import shading { vec2 }
 import ./cabinet
 import ./canvas { depth_inside }
 import ./from_plan { preview_of }
-import ./image { Rect, center_of, round_down }
+import ./geometry { Rect, center_of, round_down }
 import ./plan { Plan }
 import ./preview
 import ./room

@@ -4,8 +4,9 @@
 // first exposed onto grains that treat them all alike, and each pixel is a smooth mean of those.
 import parallel
 import shading { Rgb, Vec2, saturate, vec2 }
+import ./geometry { Rect, round_down, round_up }
 import ./highlights { Patches }
-import ./image { Image, Rect, round_down, round_up }
+import ./image { Image }
 import ./phosphor { dot_width, group_width }
 import ./tube { Face }
 import ./window { Window, bell_reach, weighted_mean, weighted_means }

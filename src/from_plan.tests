@@ -1,7 +1,7 @@
 // Helpers that go from a typed plan to its preview.
 import ./cabinet
 import ./canvas { Canvas }
-import ./image { Rect }
+import ./geometry { Rect }
 import ./plan
 import ./preview { Preview }
 import ./room

@@ -2,7 +2,7 @@
 import shading { Rgb, Vec2, exp, rgb, vec2 }
 import ./canvas { Canvas, coverage, depth_inside }
 import ./film
-import ./image { Rect }
+import ./geometry { Rect }
 import ./television { Percent }
 import ./tube { Face }
 

@@ -1,4 +1,5 @@
-import ./image { Image, point }
+import ./geometry { point }
+import ./image { Image }
 import ./picture
 import ./samples
 import ./screens { crisp, drawn, screen }

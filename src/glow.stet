@@ -4,7 +4,8 @@
 // every texel, since a scan line can fall anywhere.
 import parallel
 import shading { Rgb, rgb }
-import ./image { Image, round_down, round_up }
+import ./geometry { round_down, round_up }
+import ./image { Image }
 import ./phosphor { dot_width, group_width }
 import ./television { Percent }
 import ./window

@@ -86,7 +86,7 @@ test "on average, a dot's glow keeps its strength and its width" {
     stayed += face.rows[top][245].g
     for y, row in face.rows {
       for x, light in row {
-        offset = image.point(x - 245, y - top)
+        offset = geometry.point(x - 245, y - top)
         variance += offset.times(offset) * light.g
         if offset.length() < 12 { nearby += light.g }
       }

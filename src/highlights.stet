@@ -5,7 +5,8 @@
 // hue, the weak ones are then dimmed until all three have lost the same share.
 import parallel
 import shading { Rgb, exp, rgb, smoothstep }
-import ./image { Image, round_down, round_up }
+import ./geometry { round_down, round_up }
+import ./image { Image }
 import ./window
 
 pub fn curve(light: F32) -> F32 { 1 - exp(-1.6 * light) }

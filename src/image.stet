@@ -1,14 +1,10 @@
 // A rectangle of light, in linear amounts, where 1 is the brightest that a file can show.
 import colors
 import parallel
-import shading { Rgb, Vec2, vec2 }
+import shading { Rgb, Vec2 }
+import ./geometry { Rect, overlap, point, round_down, round_up }
 
 pub data Image { rows: List<List<Rgb>> } where rows.size > 0
-
-pub data Rect { center: Vec2, size: Vec2 }
-
-pub fn Rect.top_left(self) -> Vec2 { @center - @size / 2 }
-pub fn Rect.bottom_right(self) -> Vec2 { @center + @size / 2 }
 
 pub fn Image.filled_by(width: Int, height: Int, light: pure fn(Int, Int) -> Rgb) -> Image {
   Image { rows: parallel.filled_by(height, y => List.filled_by(width, x => light(x, y))) }
@@ -17,14 +13,6 @@ pub fn Image.filled_by(width: Int, height: Int, light: pure fn(Int, Int) -> Rgb)
 pub fn Image.width(self) -> Size { @rows[0].size }
 pub fn Image.height(self) -> Size { @rows.size }
 pub fn Image.size(self) -> Vec2 { point(@width(), @height()) }
-
-pub fn point(x: Int, y: Int) -> Vec2 { vec2(F32(x), F32(y)) }
-
-// The pixel (x, y) reaches from the point (x, y) to the point (x + 1, y + 1).
-pub fn center_of(x: Int, y: Int) -> Vec2 { point(x, y) + vec2(0.5, 0.5) }
-
-pub fn round_down(x: F32) -> Int { x.floor().to_int() else panic("a coordinate isn't finite") }
-pub fn round_up(x: F32) -> Int { -round_down(-x) }
 
 pub fn Image.mean(self) -> Rgb { @mean_over(Rect { center: @size() / 2, size: @size() }) }
 
@@ -45,11 +33,6 @@ pub fn Image.mean_over(self, area: Rect) -> Rgb {
   }
 
   total / (area.size.x * area.size.y)
-}
-
-// How much of a pixel lies in a span that touches it.
-pub fn overlap(pixel: Int, from: F32, to: F32) -> F32 {
-  min(F32(pixel + 1), to) - max(F32(pixel), from)
 }
 
 // Returns a binary PPM file, in sRGB.

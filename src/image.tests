@@ -1,4 +1,5 @@
-import shading { gray, rgb }
+import shading { gray, rgb, vec2 }
+import ./geometry { center_of }
 
 test "a mean counts each pixel by its share of the area" {
   ramp = Image.filled_by(4, 2, (x, y) => gray(F32(x + 10 * y)))

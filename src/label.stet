@@ -1,7 +1,8 @@
 // Writes a set's title in capitals, on a strip of masking tape.
 import shading { gray, srgb, vec2 }
 import ./canvas { Canvas }
-import ./image { Image, Rect }
+import ./geometry { Rect }
+import ./image { Image }
 
 // A glyph's rows, with # for ink.
 type Glyph = List<Text>

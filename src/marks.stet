@@ -3,8 +3,8 @@ import shading { Vec2, vec2 }
 import ./canvas { Canvas }
 import ./crowding
 import ./details { Edge }
+import ./geometry { Rect, point, round_down }
 import ./glass { Glass }
-import ./image { Rect, point, round_down }
 import ./tube { Face }
 
 pub fn draw(edit target: Canvas, glass: Glass, face: Face, flagged: [Edge]) {

@@ -1,6 +1,7 @@
 import shading { Rgb, gray, rgb }
 import ./from_plan { preview_of, show_one }
-import ./image { Image, Rect, center_of, round_down }
+import ./geometry { Rect, center_of, round_down }
+import ./image { Image }
 import ./picture { Cell, Picture }
 import ./samples { AnyPicture }
 import ./television { Fill, Percent, Television, default_fill }

@@ -1,4 +1,4 @@
-import ./image { Rect, point }
+import ./geometry { Rect, point }
 
 fn sketch(pattern: Pattern, y: Int) -> Text {
   List

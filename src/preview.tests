@@ -2,8 +2,8 @@
 import shading { vec2 }
 import ./afar
 import ./canvas { Canvas }
+import ./geometry { center_of }
 import ./glass { Glass }
-import ./image { center_of }
 import ./picture
 import ./report_model
 import ./samples { AnyBlends, AnyPicture, AnySet, AnyTiers, is_same_light, tiers_of }

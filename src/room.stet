@@ -1,7 +1,7 @@
 // The dark gallery around the sets, and the timber that holds them up.
 import shading { Rgb, Vec2, exp, noise, rgb, smoothstep, srgb, vec2 }
 import ./canvas { Canvas }
-import ./image { Rect, point }
+import ./geometry { Rect, point }
 import ./tower { Block, Tower }
 
 pub fn outline(block: Block) -> Rect {

@@ -2,8 +2,8 @@
 import colors { Color }
 import shading { vec2 }
 import ./canvas { Canvas }
+import ./geometry { Rect }
 import ./glass { Glass }
-import ./image { Rect }
 import ./picture
 import ./television { Percent, Television }
 import ./tube { Face }

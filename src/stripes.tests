@@ -2,7 +2,7 @@
 import shading { vec2 }
 import ./details
 import ./from_plan { Shown, report_of, show_one }
-import ./image { Rect }
+import ./geometry { Rect }
 import ./picture { Picture }
 import ./samples { AnyPicture, AnySet }
 import ./television { Television }

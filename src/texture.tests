@@ -5,6 +5,7 @@
 // lines and the brightness close to figures that were measured on screens that meet both rules.
 import shading { vec2 }
 import ./from_plan { perfect_set, show_one }
+import ./geometry
 import ./image { Image }
 import ./picture
 import ./screens { crisp, drawn, gray_face }
@@ -49,7 +50,7 @@ test "each dot of a perfect set is drawn in its own pure color" {
   // One group of dots, on the gray scan line, has a pixel of each pure color.
   on_line = shown.screen.center - vec2(0.2, 0.16).times(shown.screen.size)
   pixel = (on_line - shown.drawn.top_left) / shown.drawn.pixel_size
-  group = shown.drawn.image.rows[image.round_down(pixel.y)][image.round_down(pixel.x)..][..12]
+  group = shown.drawn.image.rows[geometry.round_down(pixel.y)][geometry.round_down(pixel.x)..][..12]
   expect group.any(light => light.r > 0.8 and light.g + light.b < 0.03)
   expect group.any(light => light.g > 0.8 and light.r + light.b < 0.03)
   expect group.any(light => light.b > 0.8 and light.r + light.g < 0.03)

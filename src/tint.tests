@@ -2,7 +2,7 @@
 import shading { vec2 }
 import ./afar
 import ./from_plan { plain_report, show_one }
-import ./image { point }
+import ./geometry { point }
 import ./screens { FewPixels, crisp, drawn, gray_face, screen }
 import ./television { Misalignment, Pattern, Television, default_fill }
 

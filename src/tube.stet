@@ -3,8 +3,9 @@
 import colors { Color }
 import shading { Rgb, Vec2, vec2 }
 import ./beam { Sweep }
+import ./geometry { center_of, point, round_down }
 import ./glow { Glow }
-import ./image { Image, center_of, point, round_down }
+import ./image { Image }
 import ./phosphor { group_width }
 import ./picture { Picture }
 import ./signal

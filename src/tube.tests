@@ -1,5 +1,5 @@
 import shading { vec2 }
-import ./image { Rect }
+import ./geometry { Rect }
 import ./samples { AnyPicture, AnySet, is_same_light, picture_of }
 import ./television { BeamWidth, Misalignment, Pattern }
 

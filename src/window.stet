@@ -1,6 +1,7 @@
 // Weighted means of an image's light. The weights are worked out for each axis apart.
 import shading { Rgb }
-import ./image { Image, round_down, round_up }
+import ./geometry { round_down, round_up }
+import ./image { Image }
 
 // How much each of its pixels from `first` on counts toward one mean, along one axis.
 pub type Window { first: Int, weights: List<F32> }
@@ -14,7 +15,7 @@ pub fn box(start: F32, length: F32, repeat: Int = 1) -> Window {
   covered = round_up(from + span) - first
   var weights = List.filled(covered + repeat - 1, F32(0))
   for at in 0..covered {
-    share = image.overlap(first + at, from, from + span) / span / F32(repeat)
+    share = geometry.overlap(first + at, from, from + span) / span / F32(repeat)
     for shift in 0..repeat { weights[at + shift] += share }
   }
 
