@@ -5,7 +5,7 @@
 import parallel
 import shading { Rgb, Vec2 }
 import ./geometry { round_down }
-import ./image { Image }
+import ./image { Image, strongest }
 import ./levels
 import ./window
 
@@ -18,7 +18,16 @@ const crowd_ink: F32 = 27
 // However small the screen is, a lone mark has this many pixels to share its ink among.
 const lone_mark_area: F32 = 64
 
+// The smallest square is at most this many tiles across. `limit_squares` pads a square by up to two
+// tiles, so with fewer it would fade marks more than it has to. With more it would take longer, and
+// the hatch would be harder to see.
+const tiles_per_square = 7
+
 const hatch_spacing = 4  // In tiles.
+
+// The hatch's lines keep this many times a crowd's mean strength. That leaves half of the mean for
+// the tiles between them, so the lines stand out, and the marks between them still show.
+const hatch_gain: F32 = 2.5
 
 // Ink is added up, and marks are faded, in square tiles of pixels.
 type Tiles { side: Int, ink: Image }
@@ -28,7 +37,7 @@ type Strengths = List<List<F32>>
 
 // `clean` is `marked` without its marks. They show a screen of this size.
 pub fn fade(edit marked: Image, clean: Image, screen_size: Vec2, min_side: Int) {
-  side = min_side.ceil_div(7)
+  side = min_side.ceil_div(tiles_per_square)
   darken_merged(edit marked, clean, side)
   tiles = Tiles { side, ink: mean_ink(marked, clean, side) }
   var strengths = tiles.fade_crowds(screen_size, min_side)
@@ -109,7 +118,7 @@ fn Tiles.fade_crowds(self, screen_size: Vec2, min_side: Int) -> Strengths {
 // An even fade would look like a paler color. So the tiles on the hatch's lines keep more than the
 // mean strength, and those between them make up for it.
 fn hatched(mean: F32, x: Int, y: Int) -> F32 {
-  on_line = min(2.5 * mean, 1)
+  on_line = min(hatch_gain * mean, 1)
   if (x + y) % hatch_spacing == 0 { return on_line }
   mean - (on_line - mean) / F32(hatch_spacing - 1)
 }
@@ -152,7 +161,7 @@ fn strengths_for(ink: Image, offset: F32, count: F32, allowed: F32) -> Strengths
   columns = List.filled_by(ink.width(), x => window.box(F32(x) + offset, count))
   parallel.filled_by(ink.height(), y => {
     means = window.weighted_means(ink, columns, window.box(F32(y) + offset, count))
-    means.map(mean => allowed / max(allowed, max(mean.r, max(mean.g, mean.b))))
+    means.map(mean => allowed / max(allowed, strongest(mean)))
   })
 }
 

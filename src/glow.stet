@@ -60,7 +60,7 @@ fn group_means(dots: Image) -> Image {
   })
 
   rows = parallel.filled_by(dots.height(), y => {
-    means = window.weighted_means(dots, columns, window.box(F32(y), 1))
+    means = window.means_along(dots.rows[y], columns)
     means.chunks(3).map(group => rgb(group[0].r, group[1].g, group[2].b))
   })
 
@@ -86,7 +86,8 @@ const near_weights: List<F32> = symmetric_weights(3 * group_width / 2, texels =>
 })
 
 fn bell_weights(radius: F32) -> List<F32> {
-  symmetric_weights(round_up(4 * radius), distance => shading.exp(-(distance / radius).powi(2) / 2))
+  reach = round_up(window.bell_reach * radius)
+  symmetric_weights(reach, distance => shading.exp(-(distance / radius).powi(2) / 2))
 }
 
 // They add up to 1, and `height` gets each one's distance from the middle.

@@ -4,9 +4,9 @@
 // color's strong primary loses far more than its weak ones, and pink would turn gray. To keep the
 // hue, the weak ones are then dimmed until all three have lost the same share.
 import parallel
-import shading { Rgb, exp, rgb, smoothstep }
+import shading { exp, rgb, smoothstep }
 import ./geometry { round_down, round_up }
-import ./image { Image }
+import ./image { Image, strongest }
 import ./window
 
 pub fn curve(light: F32) -> F32 { 1 - exp(-1.6 * light) }
@@ -72,8 +72,6 @@ fn between(place: F32, count: Int) -> (Int, Int, F32) {
   before = round_down(place - 0.5)
   (max(before, 0), min(before + 1, count - 1), place - 0.5 - F32(before))
 }
-
-fn strongest(light: Rgb) -> F32 { max(light.r, max(light.g, light.b)) }
 
 // At most 1, since nothing may be brightened past what a file can hold.
 fn share_of(part: F32, whole: F32) -> F32 {

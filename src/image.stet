@@ -57,3 +57,6 @@ pub fn to_color(light: Rgb) -> colors.Color {
   [red, green, blue, _] = light.opaque().to_packed().le_bytes()
   colors.rgb(red, green, blue)
 }
+
+// The most that a light has of any one primary.
+pub fn strongest(light: Rgb) -> F32 { max(light.r, max(light.g, light.b)) }

@@ -7,10 +7,14 @@ import ./geometry { Rect, point, round_down }
 import ./glass { Glass }
 import ./tube { Face }
 
+// This makes a dash's white a fourteenth as thick as a pixel of the picture, and about a sixth with
+// its black rim. So it's easy to see, and leaves most of both pixels uncovered.
+const radii_per_picture_pixel: F32 = 28
+
 pub fn draw(edit target: Canvas, glass: Glass, face: Face, flagged: [Edge]) {
   if flagged.is_empty() { return }
   picture_pixel = face.raster.pixel_size * glass.area.size.x / face.light.size().x
-  radius = max(picture_pixel / 28, 0.6 * target.pixel_size)
+  radius = max(picture_pixel / radii_per_picture_pixel, 0.6 * target.pixel_size)
 
   // The colors have to show in any square of 16 pixels of the image and 4 of the picture. Curved
   // glass shrinks those 4, but never to 3.

@@ -1,15 +1,18 @@
 // Weighted means of an image's light. The weights are worked out for each axis apart.
+//
+// Lengths are in *cells* of that image, which may be texels, strips, grains or tiles.
 import shading { Rgb }
 import ./geometry { round_down, round_up }
 import ./image { Image }
 
-// How much each of its pixels from `first` on counts toward one mean, along one axis.
+// How much each cell from `first` on counts toward one mean, along one axis.
 pub type Window { first: Int, weights: List<F32> }
 
-// Weighs a span evenly, and slides it over one repeat of the dot pattern. An evenly lit area then
-// looks even, however the span falls on the dots.
+// Weighs a span evenly. With a `repeat`, it's the mean of that many such spans, a cell apart and
+// centered on this one. That evens out any pattern that repeats after so many cells, wherever the
+// span falls on it.
 pub fn box(start: F32, length: F32, repeat: Int = 1) -> Window {
-  span = max(length, 1)  // Nothing finer than a texel is on the face.
+  span = max(length, 1)  // An image holds nothing finer than a cell.
   from = start + (length - span - F32(repeat - 1)) / 2
   first = round_down(from)
   covered = round_up(from + span) - first
@@ -75,14 +78,21 @@ pub fn weighted_mean(source: Image, across: Window, down: Window) -> Rgb {
 }
 
 // The weighted means for a row of windows. They share the sums down each column, which is faster,
-// and keeps an F32 total from losing count over millions of pixels.
+// and keeps an F32 total from losing count over millions of cells.
 pub fn weighted_means(source: Image, columns: [Window], down: Window) -> List<Rgb> {
   means_along(merge_rows(source, down), columns)
 }
 
-pub fn means_along(take line: List<Rgb>, columns: [Window]) -> List<Rgb> {
-  (merged, only_row) = (Image { rows: [line] }, box(0, 1))
-  columns.map(across => weighted_mean(merged, across, only_row))
+// The weighted mean of one line's cells, for each window. There's no light beyond its ends.
+pub fn means_along(line: [Rgb], columns: [Window]) -> List<Rgb> {
+  columns.map(across => {
+    var total = shading.black
+    for x in max(across.first, 0)..min(across.end(), line.size) {
+      total += line[x] * across.weights[x - across.first]
+    }
+
+    total
+  })
 }
 
 // The weighted mean of each column.
