@@ -1,12 +1,12 @@
 // Draws the box around a screen.
-import shading { Vec2, exp, gray, smoothstep, srgb, vec2 }
+import shading { Rgb, Vec2, exp, gray, smoothstep, srgb, vec2 }
 import ./canvas { Canvas, coverage }
 import ./geometry { Rect }
 import ./glass { Glass }
+import ./raster { Raster }
 import ./room
 import ./television { Cabinet }
 import ./tower { Placed }
-import ./tube { Face }
 
 // A part of a cabinet, from its top left corner, in units of which it's 16 high.
 fn part(placed: Placed, x: F32, y: F32, width: F32, height: F32) -> Rect {
@@ -36,10 +36,10 @@ table corner_radius(cabinet: Cabinet) -> F32 {
   :cream or :red  => 1.2
 }
 
-// The light of the `face` falls on the frame around it.
-pub fn draw(edit target: Canvas, placed: Placed, face: Face) {
+// The screen's mean light falls on the frame around it.
+pub fn draw(edit target: Canvas, placed: Placed, raster: Raster, screen_light: Rgb) {
   draw_body(edit target, placed)
-  draw_bezel(edit target, placed, face)
+  draw_bezel(edit target, placed, raster, screen_light)
   if placed.set.cabinet.has_dials {
     draw_panel(edit target, placed)
   } else {
@@ -60,11 +60,11 @@ fn draw_body(edit target: Canvas, placed: Placed) {
 // Runs from 1 at the top of an area to -1 at its bottom. The room is lit from above.
 fn height_in(area: Rect, place: Vec2) -> F32 { (area.center.y - place.y) * 2 / area.size.y }
 
-fn draw_bezel(edit target: Canvas, placed: Placed, face: Face) {
+fn draw_bezel(edit target: Canvas, placed: Placed, raster: Raster, screen_light: Rgb) {
   (unit, glass, pixel_size) = (F32(placed.set.diagonal), glass_of(placed), target.pixel_size)
-  (bezel, screen_light) = (part(placed, 0.9, 0.8, 17.2, 13.2), face.light.mean())
+  bezel = part(placed, 0.9, 0.8, 17.2, 13.2)
   target.fill_with(bezel, 0.8 * unit, (place, depth) => {
-    spill = screen_light * 0.14 * exp(-glass.depth(face, place).abs() * 2.5 / unit)
+    spill = screen_light * 0.14 * exp(-glass.depth(raster, place).abs() * 2.5 / unit)
     recess = gray(0.007 - 0.004 * height_in(bezel, place)) + spill
     gray(0.11).mix(recess, coverage(depth - 0.08 * unit, pixel_size))
   })

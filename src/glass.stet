@@ -3,6 +3,7 @@ import shading { Rgb, Vec2, exp, rgb, vec2 }
 import ./canvas { Canvas, coverage, depth_inside }
 import ./film
 import ./geometry { Rect }
+import ./raster { Raster }
 import ./television { Percent }
 import ./tube { Face }
 
@@ -37,8 +38,8 @@ fn Glass.slope(self, place: Vec2) -> Vec2 {
 }
 
 // Where in the tower a place in the picture is seen. This undoes `look_through`, by iteration.
-pub fn Glass.place_of(self, face: Face, in_picture: Vec2) -> Vec2 {
-  (texel, size) = (face.raster.to_face(in_picture), face.light.size())
+pub fn Glass.place_of(self, raster: Raster, in_picture: Vec2) -> Vec2 {
+  (texel, size) = (raster.to_face(in_picture), raster.face_size())
   on_face = vec2(texel.x / size.x, texel.y / size.y) * 2 - vec2(1, 1)
   var offset = on_face
   for _ in 0..12 { offset = on_face / @stretch(offset) }
@@ -46,16 +47,16 @@ pub fn Glass.place_of(self, face: Face, in_picture: Vec2) -> Vec2 {
 }
 
 // How far a place is inside the rim. The rim bends with the picture, so no curve crops it.
-pub fn Glass.depth(self, face: Face, place: Vec2) -> F32 {
+pub fn Glass.depth(self, raster: Raster, place: Vec2) -> F32 {
   flat = @area.center + @look_through(place).times(@area.size) / 2
-  depth_inside(@area, @area.size.x * @corner_radius(face), flat)
+  depth_inside(@area, @area.size.x * @corner_radius(raster), flat)
 }
 
 // As a share of the width. More curve makes rounder corners, but never so round that they'd hide
 // any of the picture.
-fn Glass.corner_radius(self, face: Face) -> F32 {
+fn Glass.corner_radius(self, raster: Raster) -> F32 {
   // Rounding can leave a picture that runs from rim to rim with a margin just below 0.
-  margin = face.raster.top_left.map(texels => max(texels, 0)) / face.light.size().x
+  margin = raster.top_left.map(texels => max(texels, 0)) / raster.face_size().x
 
   // An arc of this radius passes through the picture's corner.
   touching = margin.x + margin.y + (2 * margin.x * margin.y).sqrt()
@@ -74,7 +75,7 @@ pub fn Glass.draw(self, edit target: Canvas, face: Face) {
   target.paint(@area, (place, under) => {
     (x, y) = lit.pixel_at(place)
     light = film.settle(lit.image, x, y) + reflection(@look_through(place))
-    under.mix(light, coverage(@depth(face, place), pixel_size))
+    under.mix(light, coverage(@depth(face.raster, place), pixel_size))
   })
 }
 

@@ -5,15 +5,15 @@ import ./crowding
 import ./details { Edge }
 import ./geometry { Rect, point, round_down }
 import ./glass { Glass }
-import ./tube { Face }
+import ./raster { Raster }
 
 // This makes a dash's white a fourteenth as thick as a pixel of the picture, and about a sixth with
 // its black rim. So it's easy to see, and leaves most of both pixels uncovered.
 const radii_per_picture_pixel: F32 = 28
 
-pub fn draw(edit target: Canvas, glass: Glass, face: Face, flagged: [Edge]) {
+pub fn draw(edit target: Canvas, glass: Glass, raster: Raster, flagged: [Edge]) {
   if flagged.is_empty() { return }
-  picture_pixel = face.raster.pixel_size * glass.area.size.x / face.light.size().x
+  picture_pixel = raster.pixel_size * glass.area.size.x / raster.face_size().x
   radius = max(picture_pixel / radii_per_picture_pixel, 0.6 * target.pixel_size)
 
   // The colors have to show in any square of 16 pixels of the image and 4 of the picture. Curved
@@ -23,18 +23,18 @@ pub fn draw(edit target: Canvas, glass: Glass, face: Face, flagged: [Edge]) {
   // On a tiny screen, a dash may reach past the glass.
   reach = Rect { ..glass.area, size: glass.area.size + vec2(4, 4) * target.pixel_size }
   clean = target.crop(reach)
-  draw_dashes(edit target, glass, face, flagged, radius)
+  draw_dashes(edit target, glass, raster, flagged, radius)
   var marked = target.crop(reach)
   crowding.fade(edit marked, clean, glass.area.size / target.pixel_size, min_side)
   target.paste(reach, marked)
 }
 
-fn draw_dashes(edit target: Canvas, glass: Glass, face: Face, flagged: [Edge], radius: F32) {
+fn draw_dashes(edit target: Canvas, glass: Glass, raster: Raster, flagged: [Edge], radius: F32) {
   // White on black shows on any color. The black goes first, so that it never hides another dash.
   for (width, color) in [(2.2 * radius, shading.black), (radius, shading.white)] {
     for edge in flagged {
       (from, to) = dash(edge)
-      target.stroke(glass.place_of(face, from), glass.place_of(face, to), width, color)
+      target.stroke(glass.place_of(raster, from), glass.place_of(raster, to), width, color)
     }
   }
 }

@@ -2,22 +2,18 @@ import shading { Rgb, gray, rgb }
 import ./from_plan { preview_of, show_one }
 import ./geometry { Rect, center_of, round_down }
 import ./image { Image }
-import ./picture { Cell, Picture }
+import ./picture { Cell }
 import ./samples { AnyPicture }
 import ./television { Fill, Percent, Television, default_fill }
-import ./tube { Raster }
+import ./tube { Face }
 
 const screen = Rect { center: vec2(-300, 500), size: vec2(320, 240) }
 
-fn face_showing(art: Picture, fill: Fill = default_fill) -> Face {
-  tube.show(art, Television { name: "A", dot_groups: 16, fill }).face
-}
-
-fn marks_on_gray(glass: Glass, face: Face, flagged: [Edge], border: Int = 0) -> Canvas {
+fn marks_on_gray(glass: Glass, raster: Raster, flagged: [Edge], border: Int = 0) -> Canvas {
   view = Rect { ..screen, size: screen.size + point(border, border) * screen.size.x / 120 }
   var target = Canvas(view, 240 + 2 * border)
   target.paint(view, (_, _) => gray(0.25))
-  draw(edit target, glass, face, flagged)
+  draw(edit target, glass, raster, flagged)
   target
 }
 
@@ -40,14 +36,15 @@ fn two_pixels(glass: Glass, face: Face, red: Cell, green: Cell) -> Canvas {
 
 test "a dash runs along the middle of the boundary that's drawn, anywhere on any glass" {
   set_time_limit(120s)
-  face = face_showing(picture.parse(List.filled(6, "WWWWWWWW")))
+  art = picture.parse(List.filled(6, "WWWWWWWW"))
+  face = tube.show(art, Television { name: "A", dot_groups: 16 }).face
   glass = Glass { area: screen, curve: each(0, 40, 100) }
   (side, right, down) = each((details.Side.right, 1, 0), (details.Side.below, 0, 1))
   cell = Cell { column: each(0, 2, 7 - right), row: each(0, 3, 5 - down) }
   shown = two_pixels(glass, face, cell, Cell { column: cell.column + right, row: cell.row + down })
 
   var white = List<Vec2>(), black = List<Vec2>()
-  for y, row in marks_on_gray(glass, face, [Edge { cell, side }]).image.rows {
+  for y, row in marks_on_gray(glass, face.raster, [Edge { cell, side }]).image.rows {
     for x, light in row {
       if light.g > 0.5 { white.push(center_of(x, y)) }
       if light.g < 0.25 { black.push(center_of(x, y)) }
@@ -75,9 +72,10 @@ test "every flagged boundary has a dash, and no other has" (
   fill: Fill,
 ) {
   set_time_limit(120s)
-  (glass, face) = (Glass { area: screen, curve }, face_showing(art.picture(), fill))
+  glass = Glass { area: screen, curve }
+  raster = Raster.fit(point(art.width, art.height), 192, 144, fill)
   flagged = details.find(art.picture())
-  marked = marks_on_gray(glass, face, flagged, border: 3)  // The picture may end on the rim.
+  marked = marks_on_gray(glass, raster, flagged, border: 3)  // The picture may end on the rim.
   for row in 0..art.height {
     for column in 0..art.width {
       cell = Cell { column, row }
@@ -86,7 +84,7 @@ test "every flagged boundary has a dash, and no other has" (
         (vec2(1, 0.5), flagged.has(Edge { cell, side: :right })),
         (vec2(0.5, 1), flagged.has(Edge { cell, side: :below })),
       ] {
-        place = glass.place_of(face, point(column, row) + offset)
+        place = glass.place_of(raster, point(column, row) + offset)
         light = light_at(marked, (place - marked.top_left) / marked.pixel_size)
         expect if is_marked { light.g > 0.4 } else { light == gray(0.25) }
       }
@@ -94,11 +92,9 @@ test "every flagged boundary has a dash, and no other has" (
   }
 }
 
-// Marks only ask where the picture lies. This one is 4:3.
-fn unlit_face(columns: Int, fill: Fill = default_fill) -> Face {
-  size = vec2(4, 3) * F32(fill) / 100
-  raster = Raster { top_left: (vec2(4, 3) - size) / 2, pixel_size: size.x / F32(columns) }
-  samples.face_of(Image.filled_by(4, 3, (_, _) => shading.black), raster)
+// Where a 4:3 picture lies.
+fn raster_of(columns: Int, fill: Fill = default_fill) -> Raster {
+  Raster.fit(vec2(1, 0.75) * F32(columns), 4, 3, fill)
 }
 
 fn plain_screen(color: u32, pixels: Int) -> Canvas {
@@ -119,7 +115,7 @@ fn moves(
 ) -> List<List<List<Int>>> {
   var target = plain_screen(color, pixels)
   plain = levels(target.image.rows[0][0])
-  draw(edit target, Glass { area: screen, curve }, unlit_face(columns, fill), flagged)
+  draw(edit target, Glass { area: screen, curve }, raster_of(columns, fill), flagged)
   marked = target.image.rows.map(row => row.map(levels))
   List.filled_by(3, gun => marked.map(row => row.map(pixel => pixel[gun] - plain[gun])))
 }
@@ -174,8 +170,8 @@ fn expect_colors_show(
   fill: Fill = default_fill,
 ) {
   // The picture's pixels are smallest in its corners.
-  (glass, face) = (Glass { area: screen, curve }, unlit_face(columns, fill))
-  four_across = (glass.place_of(face, vec2(4, 0)) - glass.place_of(face, vec2(0, 0))).x
+  (glass, raster) = (Glass { area: screen, curve }, raster_of(columns, fill))
+  four_across = (glass.place_of(raster, vec2(4, 0)) - glass.place_of(raster, vec2(0, 0))).x
   min_side = max(16, round_down(four_across * F32(pixels) / screen.size.x))
   for moved in moves(color, pixels, columns, curve, flagged, fill) {
     expect worst_square(moved, min_side) <= 50
@@ -229,14 +225,14 @@ fn full_radius(target: Canvas, columns: Int) -> F32 {
 
 test "a lone mark is drawn in full, on a screen of any size, and beside a crowd" {
   (pixels, columns) = (each(4, 8, 12, 44, 87, 160), each(5, 8, 20, 40, 120))
-  (glass, face) = (Glass { area: screen, curve: 0 }, unlit_face(columns))
+  (glass, raster) = (Glass { area: screen, curve: 0 }, raster_of(columns))
   lone = Edge { cell: Cell { column: columns * 3 / 4, row: columns / 4 }, side: :right }
   crowd = edges_where(columns, (x, _) => (lone.cell.column - x) * pixels > 12 * columns)
   var marked = plain_screen(each(0, 0xb05038, 0xe7e7e7), pixels)
   var wanted = copy marked
-  draw(edit marked, glass, face, crowd + [lone])
+  draw(edit marked, glass, raster, crowd + [lone])
 
-  (from, to) = (glass.place_of(face, dash(lone).0), glass.place_of(face, dash(lone).1))
+  (from, to) = (glass.place_of(raster, dash(lone).0), glass.place_of(raster, dash(lone).1))
   radius = full_radius(wanted, columns)
   wanted.stroke(from, to, 2.2 * radius, shading.black)
   wanted.stroke(from, to, radius, shading.white)
@@ -254,7 +250,7 @@ test "the four marks around a lone pixel aren't a crowd" (
   columns: Columns,
   place: u8,
 ) {
-  (glass, face) = (Glass { area: screen, curve: 40 }, unlit_face(columns))
+  (glass, raster) = (Glass { area: screen, curve: 40 }, raster_of(columns))
   cell = Cell { column: 1 + Int(place) % (columns - 2), row: columns / 3 }
   around = [
     Edge { cell, side: :right },
@@ -264,8 +260,8 @@ test "the four marks around a lone pixel aren't a crowd" (
   ]
 
   var marked = plain_screen(color, pixels), wanted = plain_screen(color, pixels)
-  draw(edit marked, glass, face, around)
-  draw_dashes(edit wanted, glass, face, around, full_radius(wanted, columns))
+  draw(edit marked, glass, raster, around)
+  draw_dashes(edit wanted, glass, raster, around, full_radius(wanted, columns))
   for y, row in wanted.image.rows {
     for x, light in row { expect samples.is_same_light(light, marked.image.rows[y][x]) }
   }

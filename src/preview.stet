@@ -45,10 +45,10 @@ pub fn make(plan: Plan, min_contrast: Percent, longer_side: Int, has_marks: Bool
     sections.push(report.section(title, plan.picture, seen, flagged))
 
     glass = cabinet.glass_of(placed)
-    cabinet.draw(edit canvas, placed, face)
+    cabinet.draw(edit canvas, placed, face.raster, face.light.mean())
     label.draw(edit canvas, cabinet.label_area(placed), title)
     glass.draw(edit canvas, face)
-    if has_marks { marks.draw(edit canvas, glass, face, flagged) }
+    if has_marks { marks.draw(edit canvas, glass, face.raster, flagged) }
 
     _ = take face  // Each trial makes a face of its own.
     verdicts.push(trials.judge(plan, set, flagged, min_contrast))

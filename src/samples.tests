@@ -1,12 +1,9 @@
 // Pictures and sets for tests to draw, which are small enough to be shown quickly.
 import random
 import shading { Rgb }
-import ./beam { Sweep }
 import ./details { Blends }
-import ./image { Image }
 import ./picture { Picture }
 import ./television { Misalignment, Television, Tier }
-import ./tube { Face, Raster }
 
 type Tenths = Int where -40 <= it <= 40
 type FewDots = Int where 10 <= it <= 24  // test/largest.sh tries the most.
@@ -86,12 +83,6 @@ pub fn AnyBlends.blends(self) -> Blends {
   }
 
   blends
-}
-
-// A face with this light, and no scan lines to speak of.
-pub fn face_of(take light: Image, raster: Raster) -> Face {
-  sweep = Sweep { lines: [[]], beam_width: 300, misalignment: Misalignment {} }
-  Face { light, raster, pattern: :stripes, sweep }
 }
 
 // Allows for the rounding of sums that are added up in another order.

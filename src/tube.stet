@@ -1,22 +1,17 @@
 // Shows a picture on one set's tube. The face is still flat here, and its resolution depends only
 // on the set, so what's measured on it doesn't change with the size of the output.
 import colors { Color }
-import shading { Rgb, Vec2, vec2 }
+import shading { Rgb, vec2 }
 import ./beam { Sweep }
 import ./geometry { center_of, point, round_down }
 import ./glow { Glow }
 import ./image { Image }
 import ./phosphor { group_width }
 import ./picture { Picture }
+import ./raster { Raster }
 import ./signal
-import ./television { Fill, Pattern, Television }
+import ./television { Pattern, Television }
 import ./viewer
-
-// Where the picture lies on a face, in texels.
-pub data Raster { top_left: Vec2, pixel_size: F32 }
-
-pub fn Raster.to_face(self, place: Vec2) -> Vec2 { @top_left + place * @pixel_size }
-pub fn Raster.to_picture(self, place: Vec2) -> Vec2 { (place - @top_left) / @pixel_size }
 
 // `light` has each texel's mean. Scan lines can be finer than that, so a face also keeps what lit
 // it, for `strip`.
@@ -39,11 +34,6 @@ fn Face.scan_strip(self, top: F32, height: F32) -> List<Rgb> {
   phosphor.light_row(@pattern, @light.width(), round_down(middle), (gun, x) => {
     @sweep.power(gun, @raster.to_picture(vec2(F32(x) + 0.5, middle)), patch)
   })
-}
-
-fn fit(picture_size: Vec2, face_size: Vec2, fill: Fill) -> Raster {
-  pixel_size = F32(fill) / 100 * min(face_size.x / picture_size.x, face_size.y / picture_size.y)
-  Raster { top_left: (face_size - picture_size * pixel_size) / 2, pixel_size }
 }
 
 // `seen` has the color that a viewer sees for each pixel of the picture, row by row.
@@ -83,7 +73,7 @@ fn scan(picture: Picture, set: Television) -> Face {
 
   width = set.dot_groups * group_width
   height = width * 3 / 4
-  raster = fit(point(picture.width(), picture.height()), point(width, height), set.fill)
+  raster = Raster.fit(point(picture.width(), picture.height()), width, height, set.fill)
   sweep = Sweep {
     lines: signal.transmit(picture, set.sharpness),
     beam_width: set.beam_width,

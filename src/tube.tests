@@ -3,14 +3,6 @@ import ./geometry { Rect }
 import ./samples { AnyPicture, AnySet, is_same_light, picture_of }
 import ./television { BeamWidth, Misalignment, Pattern }
 
-test "a picture is centered with square pixels, whatever its shape and fill" (fill: Fill) {
-  size = point(each(1, 32, 500), each(1, 24, 500))
-  raster = fit(size, vec2(400, 300), fill)
-  expect (raster.to_face(size / 2) - vec2(200, 150)).length() < 0.01
-  margin = min(raster.top_left.x / 400, raster.top_left.y / 300)
-  expect margin.is_near(F32(100 - fill) / 200, 0.0001)
-}
-
 // So smear, beam width and misalignment are measured in the picture's pixels, and dots aren't.
 test "a fill of 50 is like a picture with a black border at 100, on the very same dots" {
   // A pixel is 16 texels in both, so that no place is rounded.
