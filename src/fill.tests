@@ -61,7 +61,7 @@ test "a picture that fills the screen both ways shows its four corner pixels" {
   whole = plan.parse("picture\n{rows}\nset A\n{settings}")
   stacked = tower.stack(whole.tiers)
   (view, made) = (room.draw(stacked, 600), preview.make(whole, 10, 600, has_marks: false).image)
-  raster = tube.show(whole.picture, stacked.sets[0].set).face.raster
+  raster = tube.show(whole.picture, stacked.sets[0].set).face.scan.raster
   for corner in [vec2(0.5, 0.5), vec2(119.5, 0.5), vec2(0.5, 89.5), vec2(119.5, 89.5)] {
     place = cabinet.glass_of(stacked.sets[0]).place_of(raster, corner)
     pixel = (place - view.top_left) / view.pixel_size

@@ -4,11 +4,11 @@
 // first exposed onto grains that treat them all alike, and each pixel is a smooth mean of those.
 import parallel
 import shading { Rgb, Vec2, saturate, vec2 }
+import ./face { Face }
 import ./geometry { Rect, round_down, round_up }
 import ./highlights { Patches }
 import ./image { Image }
 import ./phosphor { dot_width, group_width }
-import ./tube { Face }
 import ./window { Window, bell_reach, weighted_mean, weighted_means }
 
 // Lengths here are in texels of the face.
@@ -55,12 +55,12 @@ pub fn expose(face: Face, pixel_size: F32) -> Film {
 
 // A patch has one row of the picture, or as many as the bloom merges.
 fn patches_of(face: Face, grain_size: Vec2, bloom: F32) -> Patches {
-  (top, row) = (face.raster.top_left.y, face.raster.pixel_size)
+  (top, row) = (face.scan.raster.top_left.y, face.scan.raster.pixel_size)
   height = row * (bloom / row).ceil()
   grains_per_dot = max(round_down(F32(dot_width) / grain_size.x + 0.5), 1)
   Patches {
     width: grains_per_dot,
-    span: grains_per_dot * phosphor.repeat_width(face.pattern) / dot_width,
+    span: grains_per_dot * phosphor.repeat_width(face.scan.pattern) / dot_width,
     top: (top - height * (top / height).ceil()) / grain_size.y,
     height: height / grain_size.y,
   }
@@ -73,13 +73,13 @@ fn grain_centers(texels: Int, grain_size: F32) -> List<F32> {
 // The light that reaches each row of grains. Down the face the bloom is a bell curve, since hard
 // edges would beat against the scan lines.
 fn bloom_rows(face: Face, columns: [Window], centers: [F32], bloom: F32) -> List<List<Rgb>> {
-  row_height = face.raster.pixel_size
-  line_radius = face.sweep.min_spot_radius() * row_height
+  row_height = face.scan.raster.pixel_size
+  line_radius = face.scan.sweep.min_spot_radius() * row_height
   var radius = bloom * radius_per_length
   if line_radius < thick_line_radius {
     // A thin line would be rolled off less where it straddles two texels, so it's read where it
     // really falls. To stay as bright, it's then spread by a texel, but never into the next line.
-    gap = row_height * (1 - F32(face.sweep.beam_width) / 100)
+    gap = row_height * (1 - F32(face.scan.sweep.beam_width) / 100)
     radius = vec2(bloom, gap.clamp(0, 1)).length() * radius_per_length
     per_texel = (min_strips_per_radius / vec2(radius, line_radius).length()).ceil()
     if per_texel > 1 {

@@ -1,13 +1,14 @@
 import shading { gray }
 import ./beam { Sweep }
 import ./raster { Raster }
+import ./scan { Scan }
 import ./television { Misalignment, Pattern }
 
 // A face with this light, and no scan lines to speak of.
 fn face_of(take light: Image, pattern: Pattern) -> Face {
   raster = Raster.fit(light.size() / 24, light.width(), light.height(), fill: 100)
   sweep = Sweep { lines: [[]], beam_width: 300, misalignment: Misalignment {} }
-  Face { light, raster, pattern, sweep }
+  Face { scan: Scan { raster, pattern, sweep }, glow: none, light }
 }
 
 test "an even face is even on film, however large or small a pixel is" {

@@ -1,11 +1,11 @@
 // Draws a tube's face as it looks through the curved glass.
 import shading { Rgb, Vec2, exp, rgb, vec2 }
 import ./canvas { Canvas, coverage, depth_inside }
+import ./face { Face }
 import ./film
 import ./geometry { Rect }
 import ./raster { Raster }
 import ./television { Percent }
-import ./tube { Face }
 
 // Flat glass would fill `area`. Curved glass draws back from its corners.
 pub data Glass { area: Rect, curve: Percent }
@@ -75,7 +75,7 @@ pub fn Glass.draw(self, edit target: Canvas, face: Face) {
   target.paint(@area, (place, under) => {
     (x, y) = lit.pixel_at(place)
     light = film.settle(lit.image, x, y) + reflection(@look_through(place))
-    under.mix(light, coverage(@depth(face.raster, place), pixel_size))
+    under.mix(light, coverage(@depth(face.scan.raster, place), pixel_size))
   })
 }
 

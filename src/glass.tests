@@ -2,6 +2,7 @@ import ./geometry { point }
 import ./picture
 import ./screens { crisp, drawn, screen }
 import ./television { Fill, default_fill }
+import ./tube
 
 // A picture of 4 by 3 pixels, on a face that has a texel for each unit of `screen`.
 const four_by_three = Raster.fit(vec2(4, 3), 160, 120, default_fill)

@@ -22,23 +22,25 @@ const halo_radius: F32 = 0.018
 // `groups` has the scattered light, with a pixel for each group of dots in each row of texels.
 pub type Glow { groups: Image, share: F32 }
 
-// Returns the glow that it added, if any.
-pub fn add(edit face: Image, glow: Percent) -> Glow? {
+// The light that scatters from these dots, if any does.
+pub fn scatter(dots: Image, glow: Percent) -> Glow? {
   if glow == 0 { return none }
-  near = blur_down(group_means(face), near_weights, spacing: 1)
+  near = blur_down(group_means(dots), near_weights, spacing: 1)
   bell = bell_weights(halo_radius * F32(near.width()))
   halo = blur_down(blur_across(near, bell), bell, spacing: group_width)
   groups = Image.filled_by(near.width(), near.height(), (x, y) => {
     near.rows[y][x].mix(halo.rows[y][x], halo_share)
   })
 
-  added = Glow { groups, share: most_scattered * F32(glow) / 100 }
-  face.rows.parallel_each((y, edit row) => added.add_to(edit row, F32(y), 1))
-  added
+  Glow { groups, share: most_scattered * F32(glow) / 100 }
+}
+
+pub fn Glow.add_to(self, edit dots: Image) {
+  dots.rows.parallel_each((y, edit row) => @add_to_strip(edit row, F32(y), 1))
 }
 
 // `row` has the light of the dots on a level strip of the face.
-pub fn Glow.add_to(self, edit row: [Rgb], top: F32, height: F32) {
+pub fn Glow.add_to_strip(self, edit row: [Rgb], top: F32, height: F32) {
   // A thin strip's glow is blended from the two nearest rows of texels, but by the rim there's one.
   middle = (top + height / 2).clamp(0.5, F32(@groups.height()) - 0.5)
   groups = window.merge_rows(@groups, window.box(middle - height / 2, height))

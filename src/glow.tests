@@ -2,12 +2,16 @@ import shading { vec2 }
 import ./samples { is_same_light }
 import ./television { Pattern }
 
+fn add_glow(edit dots: Image, glow: Percent) {
+  if scatter(dots, glow) is some(scattered) { scattered.add_to(edit dots) }
+}
+
 fn red_square(glow: Percent, shift: Int = 0) -> Image {
   var face = Image.filled_by(480, 360, (x, y) => {
     if 228 <= x - shift < 252 and 168 <= y < 192 { rgb(1, 0, 0) } else { shading.black }
   })
 
-  _ = add(edit face, glow)
+  add_glow(edit face, glow)
   face
 }
 
@@ -44,7 +48,7 @@ test "centered glow spreads each color alike around its own dots" {
     if 48 <= x - Int(gun) * dot_width < 72 and top <= y < top + 4 { 1 } else { 0 }
   })
 
-  _ = add(edit face, each(0, 40, 100))
+  add_glow(edit face, each(0, 40, 100))
   for row in face.rows {
     for x in dot_width..row.size - dot_width {
       expect row[x - dot_width].r.is_near(row[x].g, 0.00001)
@@ -60,7 +64,7 @@ type Row = Int where 0 <= it < 30
 fn glowing(lit: [(Column, Row)], top: Int, glow: Percent) -> Image {
   var face = Image.filled_by(240, 180, (_, _) => shading.black)
   for (x, y) in lit { face.rows[top + y][x] = shading.white }
-  _ = add(edit face, glow)
+  add_glow(edit face, glow)
   face
 }
 
@@ -82,7 +86,7 @@ test "on average, a dot's glow keeps its strength and its width" {
   for top in 174..186 {
     var face = Image.filled_by(480, 360, (_, _) => shading.black)
     face.rows[top][245] = rgb(0, 1, 0) / 12
-    _ = add(edit face, 100)
+    add_glow(edit face, 100)
     stayed += face.rows[top][245].g
     for y, row in face.rows {
       for x, light in row {

@@ -1,11 +1,12 @@
 import shading { Rgb, gray, rgb }
+import ./face { Face }
 import ./from_plan { preview_of, show_one }
 import ./geometry { Rect, center_of, round_down }
 import ./image { Image }
 import ./picture { Cell }
 import ./samples { AnyPicture }
 import ./television { Fill, Percent, Television, default_fill }
-import ./tube { Face }
+import ./tube
 
 const screen = Rect { center: vec2(-300, 500), size: vec2(320, 240) }
 
@@ -24,7 +25,7 @@ fn light_at(drawn: Canvas, pixel: Vec2) -> Rgb {
 // Shows one pixel of the picture in solid red, and another in solid green.
 fn two_pixels(glass: Glass, face: Face, red: Cell, green: Cell) -> Canvas {
   light = Image.filled_by(face.light.width(), face.light.height(), (x, y) => {
-    place = face.raster.to_picture(center_of(x, y))
+    place = face.scan.raster.to_picture(center_of(x, y))
     cell = Cell { column: round_down(place.x), row: round_down(place.y) }
     if cell == red { rgb(1, 0, 0) } else if cell == green { rgb(0, 1, 0) } else { shading.black }
   })
@@ -44,7 +45,7 @@ test "a dash runs along the middle of the boundary that's drawn, anywhere on any
   shown = two_pixels(glass, face, cell, Cell { column: cell.column + right, row: cell.row + down })
 
   var white = List<Vec2>(), black = List<Vec2>()
-  for y, row in marks_on_gray(glass, face.raster, [Edge { cell, side }]).image.rows {
+  for y, row in marks_on_gray(glass, face.scan.raster, [Edge { cell, side }]).image.rows {
     for x, light in row {
       if light.g > 0.5 { white.push(center_of(x, y)) }
       if light.g < 0.25 { black.push(center_of(x, y)) }

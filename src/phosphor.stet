@@ -1,9 +1,7 @@
 // The colored dots on the inside of the glass. They're laid out on a grid of texels, and no texel
 // is shared between two dots.
-import parallel
 import shading { Rgb, rgb }
 import ./beam { Primary }
-import ./image { Image }
 import ./television { Pattern }
 
 pub const dot_width = 4
@@ -53,22 +51,7 @@ pub spec fn is_own_color(light: Rgb, dot: Primary?) -> Bool {
     and (light.b == 0 or dot == :blue)
 }
 
-// Lights each dot by the power of its own gun there.
-pub fn light_dots(
-  pattern: Pattern,
-  width: Int,
-  height: Int,
-  power: pure fn(Primary, Int, Int) -> F32,
-) -> Image {
-  Image {
-    rows: parallel.filled_by(
-      height,
-      y => light_row(pattern, width, y, (gun, x) => power(gun, x, y)),
-    ),
-  }
-}
-
-// The same, for row `y` alone.
+// Lights each dot in row `y` of the texels, by the power of its own gun there.
 pub fn light_row(
   pattern: Pattern,
   width: Int,

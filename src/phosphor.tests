@@ -1,4 +1,16 @@
 import ./geometry { Rect, point }
+import ./image { Image }
+
+// Lights every row of a face.
+pub fn light_dots(
+  pattern: Pattern,
+  width: Int,
+  height: Int,
+  power: pure fn(Primary, Int, Int) -> F32,
+) -> Image {
+  rows = List.filled_by(height, y => light_row(pattern, width, y, (gun, x) => power(gun, x, y)))
+  Image { rows }
+}
 
 fn sketch(pattern: Pattern, y: Int) -> Text {
   List

@@ -44,11 +44,11 @@ pub fn make(plan: Plan, min_contrast: Percent, longer_side: Int, has_marks: Bool
     title = "{index + 1}. {set.name}"
     sections.push(report.section(title, plan.picture, seen, flagged))
 
-    glass = cabinet.glass_of(placed)
-    cabinet.draw(edit canvas, placed, face.raster, face.light.mean())
+    (glass, raster) = (cabinet.glass_of(placed), face.scan.raster)
+    cabinet.draw(edit canvas, placed, raster, face.light.mean())
     label.draw(edit canvas, cabinet.label_area(placed), title)
     glass.draw(edit canvas, face)
-    if has_marks { marks.draw(edit canvas, glass, face.raster, flagged) }
+    if has_marks { marks.draw(edit canvas, glass, raster, flagged) }
 
     _ = take face  // Each trial makes a face of its own.
     verdicts.push(trials.judge(plan, set, flagged, min_contrast))

@@ -119,17 +119,18 @@ test "each set's screen shows its own face and marks, whole and uncovered" (
     }
 
     Showing { face, seen } = tube.show(whole.picture, set)
-    cabinet.draw(edit so_far, stacked.sets[at], face.raster, face.light.mean())
+    cabinet.draw(edit so_far, stacked.sets[at], face.scan.raster, face.light.mean())
     label.draw(edit so_far, cabinet.label_area(stacked.sets[at]), "{at + 1}. {set.name}")
     screen.draw(edit so_far, face)
     if has_marks {
       flagged = details.flag(whole.picture, whole.blends, seen, min_contrast)
-      marks.draw(edit so_far, screen, face.raster, flagged)
+      marks.draw(edit so_far, screen, face.scan.raster, flagged)
     }
 
     for y, row in so_far.image.rows {
       for x, light in row {
-        depth = screen.depth(face.raster, so_far.top_left + center_of(x, y) * so_far.pixel_size)
+        depth =
+          screen.depth(face.scan.raster, so_far.top_left + center_of(x, y) * so_far.pixel_size)
         if depth > so_far.pixel_size { expect is_same_light(made.rows[y][x], light) }
       }
     }

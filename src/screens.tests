@@ -2,11 +2,12 @@
 import colors { Color }
 import shading { vec2 }
 import ./canvas { Canvas }
+import ./face { Face }
 import ./geometry { Rect }
 import ./glass { Glass }
 import ./picture
 import ./television { Percent, Television }
-import ./tube { Face }
+import ./tube
 
 pub const screen = Rect { center: vec2(100, 50), size: vec2(160, 120) }
 pub const crisp = Television { name: "A", sharpness: 100, dot_groups: 20, beam_width: 100, glow: 0 }

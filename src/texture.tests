@@ -4,13 +4,14 @@
 // A blurred or dim screen would easily pass the tests of rule 7. So these hold the dots, the scan
 // lines and the brightness close to figures that were measured on screens that meet both rules.
 import shading { vec2 }
+import ./face { Face }
 import ./from_plan { perfect_set, show_one }
 import ./geometry
 import ./image { Image }
 import ./picture
 import ./screens { crisp, drawn, gray_face }
 import ./television { Pattern, Percent, Television }
-import ./tube { Face }
+import ./tube
 
 // The middle of a screen, which is clear of the picture's edges and the gleam.
 fn middle(face: Face, pixels: Int, curve: Percent = 0) -> Image {

@@ -1,5 +1,6 @@
 import shading { vec2 }
-import ./geometry { Rect }
+import ./geometry { Rect, center_of }
+import ./image { Image }
 import ./samples { AnyPicture, AnySet, is_same_light, picture_of }
 import ./television { BeamWidth, Misalignment, Pattern }
 
@@ -18,22 +19,23 @@ test "a fill of 50 is like a picture with a black border at 100, on the very sam
   rows: List<Text> = ["WR.BCW", "GWWY.M", "W.W.RG"]
   border = List.filled(3, ".".repeat(12))
   bordered = picture_of(border + rows.map(row => "...{row}...") + border)
-  expect scan(picture_of(rows), Television { ..set, fill: 50 }).light
-    == scan(bordered, Television { ..set, fill: 100 }).light
+  expect Scan(picture_of(rows), Television { ..set, fill: 50 }).texels()
+    == Scan(bordered, Television { ..set, fill: 100 }).texels()
 }
 
 test "yellow lights the red and green dots in full, and no others" (pattern: Pattern) {
   set = Television { name: "A", pattern, dot_groups: 20, sharpness: 100, beam_width: 150 }
-  face = scan(picture.parse(List.filled(9, "YYYYYYYYY")), set)
-  mean = face.light.mean_over(Rect { center: face.light.size() / 2, size: vec2(24, 24) })
+  dots = Scan(picture.parse(List.filled(9, "YYYYYYYYY")), set).texels()
+  mean = dots.mean_over(Rect { center: dots.size() / 2, size: vec2(24, 24) })
   expect mean.r.is_near(1, 0.01) and mean.g.is_near(1, 0.01)
-  expect face.light.rows.all(row => row.all(light => light.b == 0 and light.r * light.g == 0))
+  expect dots.rows.all(row => row.all(light => light.b == 0 and light.r * light.g == 0))
 }
 
 test "with no glow, the face that's drawn is just the dots" (art: AnyPicture, drawn: AnySet) {
   set_time_limit(120s)
   set = Television { ..drawn.set(), glow: 0 }
-  expect show(art.picture(), set).face == scan(art.picture(), set)
+  scan = Scan(art.picture(), set)
+  expect show(art.picture(), set).face == Face { scan, glow: none, light: scan.texels() }
 }
 
 type StripCount = Int where 1 <= it <= 5
@@ -76,9 +78,9 @@ test "a row lights the face in the same way, whatever is in the other rows" (
 ) {
   set_time_limit(120s)
   set = drawn.set()
-  var left_over = scan(art.picture(), set).light.rows
+  var left_over = Scan(art.picture(), set).texels().rows
   for row, letters in art.rows() {
-    for y, texels in scan(lone_row(letters, row, art.height), set).light.rows {
+    for y, texels in Scan(lone_row(letters, row, art.height), set).texels().rows {
       for x, light in texels { left_over[y][x] -= light }
     }
   }
@@ -101,7 +103,8 @@ test "smear at either end of a row stays on that scan line, and at that end" (
   art = lone_row(letters, row, 9)
 
   // In the picture's pixels, smear fades out within 12, and a beam within 1.5 of its widths.
-  Face { light: dots, raster, .. } = scan(art, set)
+  scan = Scan(art, set)
+  (dots, raster) = (scan.texels(), scan.raster)
   reach = vec2(2 + 12, 1.5 * F32(set.beam_width) / 100) + vec2(1, 1) / raster.pixel_size
   shift = vec2(set.misalignment.right, set.misalignment.down)
   for y, texels in dots.rows {
@@ -131,7 +134,8 @@ test "smear at either end of a row stays on that scan line, and at that end" (
 test "a softer set's smear reaches further along the lit face" (pattern: Pattern) {
   trails = [100, 50, 0].map(sharpness => {
     set = Television { name: "A", pattern, dot_groups: 20, sharpness }
-    Face { light, raster, .. } = scan(lone_row(".WW...", 1, 3), set)
+    scan = Scan(lone_row(".WW...", 1, 3), set)
+    (light, raster) = (scan.texels(), scan.raster)
     light.mean_over(Rect { center: raster.to_face(vec2(3.8, 1.5)), size: vec2(24, 24) }).g
   })
 
@@ -142,7 +146,8 @@ test "a softer set's smear reaches further along the lit face" (pattern: Pattern
 fn line_spread(level: u8, beam_width: BeamWidth) -> F32 {
   palette = Map.of_pairs([('.', colors.rgb(0, 0, 0)), ('o', colors.rgb(level, level, level))])
   set = Television { name: "A", pattern: :stripes, dot_groups: 16, beam_width }
-  Face { light, raster, .. } = scan(picture.parse([".", "o", "."], palette), set)
+  scan = Scan(picture.parse([".", "o", "."], palette), set)
+  (light, raster) = (scan.texels(), scan.raster)
   weighted = Image.filled_by(light.width(), light.height(), (x, y) => {
     light.rows[y][x] * (raster.to_picture(center_of(x, y)).y - 1.5).powi(2)
   })

@@ -2,26 +2,26 @@
 // for the dots to merge.
 import colors { Color }
 import parallel
+import ./face { Face }
 import ./image
 import ./phosphor
 import ./picture { Picture }
-import ./tube { Face }
 import ./window { weighted_mean }
 
 // Returns a color for each pixel, row by row.
 pub fn see(picture: Picture, face: Face) -> List<List<Color>> {
-  (corner, size) = (face.raster.top_left, face.raster.pixel_size)
+  (corner, size) = (face.scan.raster.top_left, face.scan.raster.pixel_size)
   columns = List.filled_by(picture.width(), column => {
     window.box(corner.x + F32(column) * size, size, phosphor.group_width)
   })
 
   parallel.filled_by(picture.height(), row => {
     top = corner.y + F32(row) * size
-    if face.pattern == :stripes {
+    if face.scan.pattern == :stripes {
       // Nothing divides a stripe, so where a row falls on the texels mustn't count.
       window.means_along(face.strip(top, size), columns).map(image.to_color)
     } else {
-      down = window.box(top, size, phosphor.repeat_height(face.pattern))
+      down = window.box(top, size, phosphor.repeat_height(face.scan.pattern))
       columns.map(across => image.to_color(weighted_mean(face.light, across, down)))
     }
   })

@@ -1,4 +1,5 @@
 import ./television { BeamWidth, Pattern, Television }
+import ./tube
 
 // Returns the colors that are seen in the middle of a picture of one color.
 fn flat_area(typed: Color, pattern: Pattern, beam_width: BeamWidth) -> List<List<Color>> {
