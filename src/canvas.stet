@@ -27,14 +27,14 @@ pub fn Canvas.paint(edit self, area: Rect, shade: pure fn(Vec2, Rgb) -> Rgb) {
   })
 }
 
-// Paints a new canvas on the same grid, with the pixels that touch the area and one more all round.
-pub fn Canvas.sample(self, area: Rect, shade: pure fn(Vec2) -> Rgb) -> Canvas {
+// Paints a new canvas on the same grid, with the pixels that touch the area and `border` more all
+// round.
+pub fn Canvas.sample(self, area: Rect, border: Size, shade: pure fn(Vec2) -> Rgb) -> Canvas {
   ((left, top), (right, bottom)) = (@pixel_at(area.top_left()), @pixel_at(area.bottom_right()))
-  top_left = @top_left + point(left - 1, top - 1) * @pixel_size
-  painted = Image.filled_by(right - left + 3, bottom - top + 3, (x, y) => {
-    shade(top_left + center_of(x, y) * @pixel_size)
-  })
-
+  top_left = @top_left + point(left - border, top - border) * @pixel_size
+  (width, height) = (right - left + 1 + 2 * border, bottom - top + 1 + 2 * border)
+  painted =
+    Image.filled_by(width, height, (x, y) => shade(top_left + center_of(x, y) * @pixel_size))
   Canvas { image: painted, top_left, pixel_size: @pixel_size }
 }
 

@@ -63,11 +63,14 @@ fn Glass.corner_radius(self, raster: Raster) -> F32 {
   min(0.03 + 0.07 * F32(@curve) / 100, touching)
 }
 
+// film.stet says how the face's light gets to the pixels.
 pub fn Glass.draw(self, edit target: Canvas, face: Face) {
   (pixel_size, face_size) = (target.pixel_size, face.light.size())
   texels_per_pixel = pixel_size * face_size.x / @area.size.x
   exposed = film.expose(face, texels_per_pixel)
-  lit = target.sample(@area, place => {
+
+  // Settling a pixel reads its neighbors, so those just outside the area are lit too.
+  lit = target.sample(@area, border: film.settle_border, place => {
     center = (@look_through(place) + vec2(1, 1)).times(face_size) / 2
     exposed.light_for(Rect { center, size: @slope(place) * texels_per_pixel })
   })

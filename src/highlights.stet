@@ -4,9 +4,11 @@
 // color's strong primary loses far more than its weak ones, and pink would turn gray. To keep the
 // hue, the weak ones are then dimmed until all three have lost the same share.
 import parallel
-import shading { exp, rgb, smoothstep }
+import shading { Vec2, exp, rgb, smoothstep }
 import ./geometry { round_down, round_up }
 import ./image { Image, strongest }
+import ./phosphor { dot_width, dots_per_group }
+import ./scan { Scan }
 import ./window
 
 pub fn curve(light: F32) -> F32 { 1 - exp(-1.6 * light) }
@@ -14,9 +16,28 @@ pub fn curve(light: F32) -> F32 { 1 - exp(-1.6 * light) }
 // The grid on which hue is kept, in grains. A patch is one dot wide, and holds whole scan lines, so
 // that it takes no color from the rows beside it. Its light is averaged along a `span` that holds
 // the same amount of each phosphor.
-pub data Patches { width: Int, span: Int, top: F32, height: F32 }
+type Patches { width: Int, span: Int, top: F32, height: F32 }
 
-pub fn roll_off(edit grains: Image, patches: Patches) {
+// A patch has one row of the picture, or as many as the bloom merges.
+fn Patches.new(grain_size: Vec2, scan: Scan, bloom_length: F32) -> Patches {
+  (picture_top, row) = (scan.raster.top_left.y, scan.raster.pixel_size)
+  height = row * (bloom_length / row).ceil()
+
+  // The grid starts a whole number of patches above the picture, so that its edges fall between
+  // scan lines. That's at or above the top of the face, so that every grain is in a patch.
+  top = picture_top - height * (picture_top / height).ceil()
+  grains_per_dot = max(round_down(F32(dot_width) / grain_size.x + 0.5), 1)
+  Patches {
+    width: grains_per_dot,
+    span: grains_per_dot * phosphor.repeat_width(scan.pattern) / dot_width,
+    top: top / grain_size.y,
+    height: height / grain_size.y,
+  }
+}
+
+// The grains have the light of `scan`. Their size and the bloom's length are in texels.
+pub fn roll_off(edit grains: Image, grain_size: Vec2, scan: Scan, bloom_length: F32) {
+  patches = Patches(grain_size, scan, bloom_length)
   before = patches.means(grains)
   grains.rows.parallel_each((_, edit row) => {
     for edit light in row { light = light.map(curve) }
@@ -54,10 +75,12 @@ fn Patches.dim(self, edit grains: Image, found: Image, wanted: Image) {
   })
 }
 
+// A plain span takes its red, green and blue from slightly different places, so a gray fade would
+// be measured as tinted. Sliding the span over one group of dots centers all three on the patch.
 fn Patches.means(self, grains: Image) -> Image {
   span = F32(@span)
   columns = List.filled_by(grains.width().ceil_div(@width), x => {
-    window.box((F32(x) + 0.5) * F32(@width) - span / 2, span, repeat: 3 * @width)
+    window.box((F32(x) + 0.5) * F32(@width) - span / 2, span, repeat: dots_per_group * @width)
   })
 
   rows = parallel.filled_by(round_up((F32(grains.height()) - @top) / @height), y => {

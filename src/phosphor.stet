@@ -5,7 +5,8 @@ import ./beam { Primary }
 import ./television { Pattern }
 
 pub const dot_width = 4
-pub const group_width = 3 * dot_width
+pub const dots_per_group = 3
+pub const group_width = dots_per_group * dot_width
 const slot_height = 12
 
 // Any window that's this tall and a group wide holds the same amount of each phosphor.
