@@ -35,23 +35,6 @@ pub fn Image.mean_over(self, area: Rect) -> Rgb {
   total / (area.size.x * area.size.y)
 }
 
-// Returns a binary PPM file, in sRGB.
-pub fn Image.ppm(self) -> List<u8> {
-  var file = copy "P6\n{@width()} {@height()}\n255\n".bytes
-  for bytes in parallel.map(@rows, row => encode_row(row)) { file.extend(bytes) }
-  file
-}
-
-fn encode_row(row: [Rgb]) -> List<u8> {
-  var bytes = List<u8>()
-  for light in row {
-    color = to_color(light)
-    bytes.extend([color.red(), color.green(), color.blue()])
-  }
-
-  bytes
-}
-
 // Any light above 1 is cut off.
 pub fn to_color(light: Rgb) -> colors.Color {
   [red, green, blue, _] = light.opaque().to_packed().le_bytes()

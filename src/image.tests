@@ -1,4 +1,4 @@
-import shading { gray, rgb, vec2 }
+import shading { gray, vec2 }
 import ./geometry { center_of }
 
 test "a mean counts each pixel by its share of the area" {
@@ -11,9 +11,4 @@ test "it's dark beyond the edges" {
   lit = Image.filled_by(2, 2, (_, _) => gray(1))
   expect lit.mean_over(Rect { center: vec2(2, 1), size: vec2(2, 2) }) == gray(0.5)
   expect lit.mean_over(Rect { center: vec2(each(-9, 9), 1), size: vec2(2, 2) }) == gray(0)
-}
-
-test "a PPM file has a header, and then sRGB bytes" {
-  file = Image { rows: [[rgb(1, 0.5, 0), rgb(0, 0.002, 7)]] }.ppm()
-  expect file == concat(["P6\n2 1\n255\n", [255, 188, 0, 0, 7, 255]])
 }

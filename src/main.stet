@@ -1,4 +1,4 @@
-// The command line and the files. No other module uses a port.
+// The command line and the files.
 import cli
 import io
 import system
@@ -76,7 +76,7 @@ fn run(options: Options) {
   if out is some(path) { check_name(path, options.out.text()) }
 
   made = preview.make(parsed, options.contrast, options.pixels, has_marks: not options.no_marks)
-  encoded = made.image.ppm()
+  encoded = ppm.encode(made.image)
 
   // This comes last, since the file may have changed while the image was being made.
   if out is some(path) { check_contents(path) }
@@ -114,47 +114,16 @@ fn check_contents(out: Path) {
   claim if succeeds {
     last io.stat(out) returned found
       and if found is some(file) and file.kind == :file {
-        is_empty(out) returned true
-          or (last read_header(out) returned some(header) and is_whole_image(header, file.size))
+        ppm.is_empty(out) returned true
+          or (last ppm.read_header(out) returned some(header)
+            and ppm.is_whole_image(header, file.size))
       }
   }
 
   some(file) = io.stat(out) else return
   if file.kind != :file { return }
-  may_replace = is_expendable(out, file.size) catch e { fail Refusal.unreadable(e) }
-  if not may_replace { fail Refusal.other_contents }
-}
-
-fn is_expendable(file: Path, size: Size) -> Bool {
-  is_empty(file) or (read_header(file) is some(header) and header.calls_for(size))
-}
-
-// After its header, the file has just a red, a green and a blue level for each pixel.
-spec fn is_whole_image(header: ppm.Header, file_size: Int) -> Bool {
-  bytes_per_level = if header.max_level <= 255 { 1 } else { 2 }
-  file_size == header.size + header.width * header.height * 3 * bytes_per_level
-}
-
-// This reads the file, since one in /proc has a size of 0 whatever it holds.
-fn is_empty(file: Path) -> Bool { first_bytes(file, 1).is_empty() }
-
-// The file may be huge, and so may its comments, so this reads more only while the header goes on.
-fn read_header(file: Path) -> ppm.Header? {
-  var count: Size = 256
-  loop {
-    start = first_bytes(file, count)
-    return ppm.parse_header(start) catch e {
-      if e == :malformed or start.size < count { return none }
-      count *= 2
-      continue
-    }
-  }
-}
-
-fn first_bytes(file: Path, count: Size) -> List<u8> {
-  var bytes = List<u8>()
-  io.open(file).read_with(max_bytes: count, chunk => bytes.extend(chunk))
-  bytes
+  contents = ppm.contents_of(out, file.size) catch e { fail Refusal.unreadable(e) }
+  if contents == :other { fail Refusal.other_contents }
 }
 
 fn Refusal.reason(self) -> LogLine {
