@@ -1,7 +1,6 @@
 // Which files the image may be saved as (rule 9 in NOTES.md). These tests run the real main on a
 // simulated machine, and test/replacing.sh has links, pipes and devices.
 import file_details
-import io
 import server/scenarios { CommandResult, read_file, read_file_bytes, run_command, write_file }
 import ./main { holds_whole_image, sharp_hall, with_files, with_plans }
 

@@ -110,7 +110,7 @@ fn Header.calls_for(self, file_size: Size) -> Bool {
 }
 
 // After its header, the file has just a red, a green and a blue level for each pixel. The claim on
-// `check_contents` holds `calls_for` to this, so neither may call the other.
+// `output.check_contents` holds `calls_for` to this, so neither may call the other.
 pub spec fn is_whole_image(header: Header, file_size: Int) -> Bool {
   bytes_per_level = if header.max_level <= 255 { 1 } else { 2 }
   file_size == header.size + header.width * header.height * 3 * bytes_per_level
