@@ -3,7 +3,7 @@ import colors
 import ./details { Blends }
 import ./parts { Part, Span }
 import ./picture { Palette, Picture }
-import ./television { Cabinet, Misalignment, Pattern, Television, Tier, max_misalignment }
+import ./television { Cabinet, Misalignment, Pattern, Range, Television, Tier, max_misalignment }
 
 // The tiers run from the top of the tower to the floor.
 pub data Plan {
@@ -177,26 +177,27 @@ fn Draft.change_setting(edit self, word: Str, values: [Str]) {
 
   edit set = tier[tier.size - 1]
   match setting {
-    :sharpness => set.sharpness = whole_number(word, values, 0, 100)
-    :beam => set.beam_width = whole_number(word, values, 10, 300)
+    :sharpness => set.sharpness = whole_number(word, values, television.percents)
+    :beam => set.beam_width = whole_number(word, values, television.beam_widths)
     :dots => {
       set.pattern = pattern(values)
       if values.size > 1 {
-        set.dot_groups = whole_number("the count of dots", values[1..], 10, 600)
+        set.dot_groups = whole_number("the count of dots", values[1..], television.group_counts)
       }
     }
     :misalignment => set.misalignment = misalignment(values)
-    :curve => set.curve = whole_number(word, values, 0, 100)
-    :glow => set.glow = whole_number(word, values, 0, 100)
-    :size => set.diagonal = whole_number(word, values, 5, 60)
+    :curve => set.curve = whole_number(word, values, television.percents)
+    :glow => set.glow = whole_number(word, values, television.percents)
+    :size => set.diagonal = whole_number(word, values, television.diagonals)
     :cabinet => set.cabinet = cabinet(values)
-    :fill => set.fill = whole_number(word, values, 50, 100)
+    :fill => set.fill = whole_number(word, values, television.fills)
   }
 }
 
-fn whole_number(what: Str, values: [Str], low: Int, high: Int) -> Int {
-  claim if succeeds { low <= result <= high }
+fn whole_number(what: Str, values: [Str], range: Range) -> Int {
+  claim if succeeds { range.low <= result <= range.high }
 
+  Range { low, high } = range
   if values is [word] and word.to_int() is some(number) and low <= number <= high { return number }
   fail BadLine { message: "{what} must be a whole number from {low} to {high}" }
 }

@@ -1,10 +1,19 @@
 // What the artist can say about one set. The defaults are those of an ordinary living-room set.
 
-pub type Percent = Int where 0 <= it <= 100
-pub type BeamWidth = Int where 10 <= it <= 300
-pub type DotGroups = Int where 10 <= it <= 600
-pub type Diagonal = Int where 5 <= it <= 60
-pub type Fill = Int where 50 <= it <= 100
+// The whole numbers that a setting may have, including both ends.
+pub data Range { low: Int, high: Int }
+
+pub const percents = Range { low: 0, high: 100 }
+pub const beam_widths = Range { low: 10, high: 300 }
+pub const group_counts = Range { low: 10, high: 600 }
+pub const diagonals = Range { low: 5, high: 60 }
+pub const fills = Range { low: 50, high: 100 }
+
+pub type Percent = Int where percents.low <= it <= percents.high
+pub type BeamWidth = Int where beam_widths.low <= it <= beam_widths.high
+pub type DotGroups = Int where group_counts.low <= it <= group_counts.high
+pub type Diagonal = Int where diagonals.low <= it <= diagonals.high
+pub type Fill = Int where fills.low <= it <= fills.high
 
 pub type Pattern = stripes | slots | triads
 

@@ -2,7 +2,7 @@
 import ./details { Edge }
 import ./parts { Part }
 import ./plan { Plan }
-import ./television { Misalignment, Percent, Television }
+import ./television { Misalignment, Percent, Television, beam_widths, group_counts }
 import ./tube
 
 // The earlier one wins a tie.
@@ -13,10 +13,10 @@ fn Trial.applied_to(self, set: Television) -> Television {
 
   match self {
     :sharpness => Television { ..set, sharpness: 100 }
-    :beam => Television { ..set, beam_width: max(set.beam_width / 2, 10) }
+    :beam => Television { ..set, beam_width: max(set.beam_width / 2, beam_widths.low) }
     :misalignment => Television { ..set, misalignment: Misalignment {} }
     :glow => Television { ..set, glow: 0 }
-    :dots => Television { ..set, dot_groups: min(2 * set.dot_groups, 600) }
+    :dots => Television { ..set, dot_groups: min(2 * set.dot_groups, group_counts.high) }
   }
 }
 
