@@ -20,6 +20,7 @@ pub data Mistake { line: Int?, message: Text }
 type BadLine { message: Text }
 
 type Comment { line: Int, text: Text }
+type BlendLine { line: Int, letters: Set<Char> }
 type KeepLine { line: Int, part: Part }
 
 // What has been read so far. The picture stays as text, since its colors may come after it.
@@ -29,7 +30,7 @@ type Draft {
   is_in_picture: Bool = false,
   comments_below: List<Comment> = [],  // Those below the picture.
   palette: Palette = Map(),
-  blends: Blends = Map(),
+  blend_lines: List<BlendLine> = [],
   keeps: Map<Text, KeepLine> = Map(),  // By the part's name.
   tiers: List<List<Television>> = [],
   settings_given: Set<Text> = Set(),  // For the latest set.
@@ -122,11 +123,14 @@ fn Draft.add_blend(edit self, values: [Str], line_number: Int) {
     fail BadLine { message: "expected two or more single letters, as in `blend a b c`" }
   }
 
+  var letters = Set<Char>()
   for word in values {
-    edit lines = @blends.get_or_insert(word.char_list()[0], Set())
-    if lines.has(line_number) { fail BadLine { message: "{word} is on this line twice" } }
-    lines.add(line_number)
+    letter = word.char_list()[0]
+    if letters.has(letter) { fail BadLine { message: "{word} is on this line twice" } }
+    letters.add(letter)
   }
+
+  @blend_lines.push(BlendLine { line: line_number, letters })
 }
 
 fn Draft.add_part(edit self, values: [Str], line_number: Int) {
@@ -226,18 +230,38 @@ fn shift(word: Str) -> F32? {
   if pixels.abs() <= max_misalignment { pixels } else { none }
 }
 
+// Checks what depends on the whole plan, in the order that NOTES.md gives.
 fn Draft.finish(self) -> Plan {
+  palette = @whole_palette()
+  art = @read_picture(palette)
+  @check_comments(palette)
+  @check_blends(palette)
+  blends = @blends()
+  @check_parts(art, blends)
+  @check_sets()
+
+  kept = @keeps.map((_, keep) => keep.part)
+  Plan { picture: art, tiers: @tiers.map(tier => Tier(tier)), blends, parts: kept }
+}
+
+fn Draft.whole_palette(self) -> Palette {
+  var palette = picture.standard_palette
+  for letter, color in @palette { palette[letter] = color }
+  palette
+}
+
+fn Draft.read_picture(self, palette: Palette) -> Picture {
   start = @picture_line else fail Mistake { line: none, message: "there's no `picture` line" }
   if @rows.is_empty() {
     fail Mistake { line: start, message: "the picture has no rows" }
   }
 
-  var palette = picture.standard_palette
-  for letter, color in @palette { palette[letter] = color }
-  art = picture.parse(@rows.map(row => row[..]), palette) catch e {
+  picture.parse(@rows.map(row => row[..]), palette) catch e {
     fail Mistake { line: start + 1 + e.row, message: e.message }
   }
+}
 
+fn Draft.check_comments(self, palette: Palette) {
   for comment in @comments_below {
     if could_be_row(comment.text, @rows[0], palette) {
       fail Mistake {
@@ -246,25 +270,35 @@ fn Draft.finish(self) -> Plan {
       }
     }
   }
-
-  for letter, lines in @blends {
-    if not palette.has(letter) {
-      fail Mistake { line: lines.keys()[0], message: picture.no_color_message(letter) }
-    }
-  }
-
-  @check_parts(art)
-  if @tiers.is_empty() {
-    fail Mistake { line: none, message: "there's no `set NAME` line" }
-  }
-
-  kept = @keeps.map((_, keep) => keep.part)
-  Plan { picture: art, tiers: @tiers.map(tier => Tier(tier)), blends: @blends, parts: kept }
 }
 
-fn Draft.check_parts(self, art: Picture) {
+fn could_be_row(line: Str, first_row: Str, palette: Palette) -> Bool {
+  _ = picture.parse([first_row, line], palette) catch _ { return false }
+  true
+}
+
+fn Draft.check_blends(self, palette: Palette) {
+  for BlendLine { line, letters } in @blend_lines {
+    for letter in letters {
+      if not palette.has(letter) {
+        fail Mistake { line, message: picture.no_color_message(letter) }
+      }
+    }
+  }
+}
+
+fn Draft.blends(self) -> Blends {
+  var blends: Blends = Map()
+  for BlendLine { line, letters } in @blend_lines {
+    for letter in letters { blends.get_or_insert(letter, Set()).add(line) }
+  }
+
+  blends
+}
+
+fn Draft.check_parts(self, art: Picture, blends: Blends) {
   if @keeps.is_empty() { return }
-  checked = details.find_checked(art, @blends)
+  checked = details.find_checked(art, blends)
   for _, KeepLine { line, part } in @keeps {
     if not part.fits(art) {
       size = "{art.height().with_noun("row")} and {art.width().with_noun("column")}"
@@ -277,7 +311,8 @@ fn Draft.check_parts(self, art: Picture) {
   }
 }
 
-fn could_be_row(line: Str, first_row: Str, palette: Palette) -> Bool {
-  _ = picture.parse([first_row, line], palette) catch _ { return false }
-  true
+fn Draft.check_sets(self) {
+  if @tiers.is_empty() {
+    fail Mistake { line: none, message: "there's no `set NAME` line" }
+  }
 }
