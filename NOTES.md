@@ -39,6 +39,6 @@
 - What depends on the whole plan is checked once every line can be read: first the picture and the comments below it, then that the letters of `blend` lines have colors, and then each part's place and details.
 - Each part gets its own best trial, which may blur more of another part. A trial stands in place of the set's own line for that setting.
 - If standard error is redirected to the plan, the run stops with no message, since that would land in the plan. Only a complaint about the command line itself still does.
-- An old image is replaced only once the new one is complete. What OUT holds is looked at just before that, so a mistake in the plan is reported first.
+- What OUT holds is looked at just before it's replaced, so a mistake in the plan is reported first.
 - A P6 header has a width and a height of 1 or more, and a greatest level from 1 to 65,535, which takes two bytes a level above 255. One byte of white space ends it, and a comment's own newline won't do. The pixels are counted, and not read.
 - Standard output is written in place by any of its names, so `tvglow plan out >> out` adds to the file, as `-` does.
